@@ -1,0 +1,83 @@
+// Finds each part's neighbors along its stem. The spec functions say what a neighbor is, by walking
+// from one part. The code finds them for the whole plant in one pass.
+import ./plant { Symbol }
+
+// The first part that's met on the way to the root from just before `at`. The walk passes over side
+// branches, and `skipping` is how many it's inside. At the foot of its own branch it carries on
+// down the stem that bears it.
+pub spec fn walk_down(plant: [Symbol], at: Int, skipping: Int) -> Int? {
+  claim if result is some(found) {
+    0 <= found < at and found < plant.size and plant[found] is :part(_)
+  }
+
+  if at <= 0 or at > plant.size { return none }
+  match plant[at - 1] {
+    :part(_) => if skipping == 0 { at - 1 } else { walk_down(plant, at - 1, skipping) }
+    :close => walk_down(plant, at - 1, skipping + 1)
+    :open => walk_down(plant, at - 1, max(skipping - 1, 0))
+  }
+}
+
+// The first part that's met on the way up from `at`. This walk passes over side branches too, and
+// ends where its own branch does.
+pub spec fn walk_up(plant: [Symbol], at: Int, skipping: Int) -> Int? {
+  decreases plant.size - at
+
+  if at < 0 or at >= plant.size { return none }
+  match plant[at] {
+    :part(_) => if skipping == 0 { at } else { walk_up(plant, at + 1, skipping) }
+    :open => walk_up(plant, at + 1, skipping + 1)
+    :close => if skipping == 0 { none } else { walk_up(plant, at + 1, skipping - 1) }
+  }
+}
+
+// For each symbol, the position of the part below it.
+pub fn all_below(plant: [Symbol]) -> List<Int?> {
+  claim result.size == plant.size
+  claim every at in 0..plant.size { result[at] == walk_down(plant, at, 0) }
+
+  var found = List<Int?>(), nearest: Int? = none, outer = List<Int?>()
+  for at, symbol in plant {
+    invariant found.size == at
+    invariant every done in 0..at { found[done] == walk_down(plant, done, 0) }
+    invariant nearest == walk_down(plant, at, 0)
+    invariant every level in 0..outer.size {
+      outer[level] == walk_down(plant, at, outer.size - level)
+    }
+
+    found.push(nearest)
+    match symbol {
+      :part(_) => nearest = at
+      :open => outer.push(nearest)
+      :close => nearest = outer.pop() else panic("a plant's brackets are balanced")
+    }
+  }
+
+  found
+}
+
+// For each symbol, the position of the part above it.
+pub fn all_above(plant: [Symbol]) -> List<Int?> {
+  claim result.size == plant.size
+  claim every at in 0..plant.size { result[at] == walk_up(plant, at + 1, 0) }
+
+  var nearest: Int? = none, outer = List<Int?>()
+  var found = List.filled(plant.size, nearest)
+  for at, symbol in reverse plant {
+    invariant found.size == plant.size
+    invariant every done in at..plant.size { found[done] == walk_up(plant, done + 1, 0) }
+    invariant nearest == walk_up(plant, at, 0)
+    invariant every level in 0..outer.size {
+      outer[level] == walk_up(plant, at, outer.size - level)
+    }
+
+    found[at] = nearest
+    match symbol {
+      :part(_) => nearest = at
+      :close => outer.push(nearest.take())
+      :open => nearest = outer.pop() else panic("a plant's brackets are balanced")
+    }
+  }
+
+  found
+}
