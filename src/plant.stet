@@ -21,3 +21,18 @@ pub data Part {
 pub type Symbol = part(Part) | open | close
 
 pub type Plant = List<Symbol>
+
+// Drops the brackets that no longer hold a part, as after a flower falls or a branch is cut off.
+pub fn without_empty_branches(take symbols: Plant) -> Plant {
+  claim identical(
+    result.filter(symbol => symbol is :part(_)),
+    (old symbols).filter(symbol => symbol is :part(_)),
+  )
+
+  var kept: Plant = []
+  for symbol in take symbols {
+    if symbol is :close and kept.last() is some(:open) { _ = kept.pop() } else { kept.push(symbol) }
+  }
+
+  kept
+}

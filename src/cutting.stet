@@ -1,0 +1,127 @@
+// What a cut does to a plant. Where to cut is decided elsewhere.
+import ./neighbors { walk_down }
+import ./plant { Part, Plant, Symbol }
+
+pub type Cut =
+  | whole         // takes the part off at its foot
+  | leaving(F64)  // goes through a stem, and leaves this many centimeters of it
+
+// A part is beyond a cut if its way down to the root passes through a part that's cut.
+spec fn is_beyond(symbols: [Symbol], cuts: [Cut?], at: Int) -> Bool {
+  decreases at
+
+  below = walk_down(symbols, at, 0) else return false
+  (below < cuts.size and cuts[below] is not none) or is_beyond(symbols, cuts, below)
+}
+
+// What should be left of one symbol.
+spec fn remnant(symbols: [Symbol], cuts: [Cut?], at: Int) -> [Symbol] {
+  if not (0 <= at < symbols.size and at < cuts.size) { return [] }
+  :part(part) = symbols[at] else return [symbols[at]]
+  if is_beyond(symbols, cuts, at) { return [] }
+  match cuts[at] {
+    none => [symbols[at]]
+    some(:whole) => []
+    some(:leaving(length)) => [:part(Part { ..part, length })]
+  }
+}
+
+// What should be left of the symbols before `end`.
+spec fn remains(symbols: [Symbol], cuts: [Cut?], end: Int) -> [Symbol] {
+  if end <= 0 {
+    []
+  } else {
+    remains(symbols, cuts, end - 1) + remnant(symbols, cuts, end - 1)
+  }
+}
+
+// Makes all the cuts at once. `cuts` has an entry for each symbol.
+pub fn apply(symbols: [Symbol], cuts: [Cut?]) -> Plant {
+  require cuts.size == symbols.size
+  claim identical(result, remains(symbols, cuts, symbols.size))
+
+  below = neighbors.all_below(symbols)
+  var kept: Plant = [], beyond = List<Bool>()
+  for at, symbol in symbols {
+    invariant beyond.size == at
+    invariant every done in 0..at { beyond[done] == is_beyond(symbols, cuts, done) }
+    invariant identical(kept, remains(symbols, cuts, at))
+
+    beyond.push(below[at] is some(bearer) and (cuts[bearer] is not none or beyond[bearer]))
+    match symbol {
+      :open | :close => kept.push(symbol)
+      :part(_) if beyond[at] => {}
+      :part(part) => match cuts[at] {
+        none => kept.push(symbol)
+        some(:whole) => {}
+        some(:leaving(length)) => kept.push(:part(Part { ..part, length }))
+      }
+    }
+  }
+
+  kept
+}
+
+// No cut leaves a part hanging in the air, or grafts it onto another: each part that's left has the
+// same part below it as before. `remains(…, at).size` is where the symbol at `at` ends up.
+pub proof fn survivors_stay_attached(symbols: [Symbol], cuts: [Cut?], at: Int) {
+  require cuts.size == symbols.size, 0 <= at < symbols.size
+  require symbols[at] is :part(_), remnant(symbols, cuts, at).size > 0
+
+  spec now_below =
+    walk_down(remains(symbols, cuts, symbols.size), remains(symbols, cuts, at).size, 0)
+  claim match walk_down(symbols, at, 0) {
+    none => now_below is none
+    some(below) =>
+      remnant(symbols, cuts, below).size > 0 and now_below == remains(symbols, cuts, below).size
+  }
+
+  walk_finds_the_same(symbols, cuts, at, 0)
+  remains_grow(symbols, cuts, at, symbols.size)
+  walk_ignores_the_rest(
+    remains(symbols, cuts, at),
+    remains(symbols, cuts, symbols.size),
+    remains(symbols, cuts, at).size,
+    0,
+  )
+}
+
+proof fn walk_finds_the_same(symbols: [Symbol], cuts: [Cut?], end: Int, skipping: Int) {
+  require cuts.size == symbols.size, 0 <= end <= symbols.size
+
+  spec left = remains(symbols, cuts, end)
+  claim match walk_down(symbols, end, skipping) {
+    none => walk_down(left, left.size, skipping) is none
+    some(found) => if remnant(symbols, cuts, found).size > 0 {
+      walk_down(left, left.size, skipping) == remains(symbols, cuts, found).size
+    }
+  }
+
+  if end > 0 {
+    next = match symbols[end - 1] {
+      :part(_) => skipping
+      :close => skipping + 1
+      :open => max(skipping - 1, 0)
+    }
+
+    before = remains(symbols, cuts, end - 1)
+    walk_finds_the_same(symbols, cuts, end - 1, next)
+    walk_ignores_the_rest(before, left, before.size, next)
+  }
+}
+
+spec fn is_prefix(start: [Symbol], whole: [Symbol]) -> Bool {
+  start.size <= whole.size and every at in 0..start.size { identical(start[at], whole[at]) }
+}
+
+proof fn remains_grow(symbols: [Symbol], cuts: [Cut?], from: Int, to: Int) {
+  require 0 <= from <= to
+  claim is_prefix(remains(symbols, cuts, from), remains(symbols, cuts, to))
+
+  if from < to { remains_grow(symbols, cuts, from, to - 1) }
+}
+
+proof fn walk_ignores_the_rest(start: [Symbol], whole: [Symbol], at: Int, skipping: Int) {
+  require is_prefix(start, whole), at <= start.size
+  claim walk_down(whole, at, skipping) == walk_down(start, at, skipping)
+}
