@@ -1,0 +1,60 @@
+// A plant as it stands, with each part's neighbors and place worked out. Rules, cuts, counts and
+// drawings all read a Survey, and none of them can change it.
+import ./neighbors
+import ./plant { Part, Plant }
+import ./trellis { Point }
+
+pub data Place {
+  foot: Point,
+  end: Point,  // the same as the foot, for all but stems
+  order: Int,  // 0 on the main shoot, 1 on its side branches, and so on
+}
+
+// Each list has an entry for each symbol.
+pub type Survey {
+  pub readonly symbols: Plant,
+  pub readonly below: List<Int?>,
+  pub readonly above: List<Int?>,
+  pub readonly places: List<Place>,
+}
+  claim @below.size == @symbols.size and @above.size == @symbols.size
+  claim every at in 0..@symbols.size { @below[at] == neighbors.walk_down(@symbols, at, 0) }
+  claim every at in 0..@symbols.size { @above[at] == neighbors.walk_up(@symbols, at + 1, 0) }
+
+// The stems' lengths add up to more than a number can hold.
+pub data TooLong {}
+
+pub fn Survey.new(take grown: Plant) -> Survey {
+  symbols = plant.without_empty_branches(grown)
+  below = neighbors.all_below(symbols)
+  above = neighbors.all_above(symbols)
+  places = lay_out(symbols, below)
+  Survey { symbols, below, above, places }
+}
+
+// Each part starts where the one below it ends.
+fn lay_out(symbols: Plant, below: [Int?]) -> List<Place> {
+  var places = List<Place>(), order = 0
+  for at, symbol in symbols {
+    foot = if below[at] is some(bearer) { places[bearer].end } else { Point { x: 0.0, y: 0.0 } }
+    var end = foot
+    match symbol {
+      :open => order += 1
+      :close => order -= 1
+      :part(part) => {
+        end.x += part.length * part.angle.to_radians().sin()
+        end.y += part.length * part.angle.to_radians().cos()
+      }
+    }
+
+    if not (end.x.is_finite() and end.y.is_finite()) { fail TooLong {} }
+    places.push(Place { foot, end, order })
+  }
+
+  places
+}
+
+pub fn Survey.part(self, at: Int) -> read Part {
+  :part(part) = @symbols[at] else panic("a bracket was taken for a part")
+  part
+}
