@@ -14,7 +14,7 @@ pub data Part {
   age: Int = 0,            // in weeks
   length: F64 = 0.0,       // in centimeters, and 0 for all but stems
   angle: F64 = 0.0,        // in degrees, clockwise from straight up
-  values: List<F64> = [],  // the gardener's own values and signals, in the order declared
+  values: List<F64> = [],  // the gardener's own values and signals
   luck: u64 = 0,           // the seed of this part's own chances
 }
 

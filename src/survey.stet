@@ -2,12 +2,17 @@
 // drawings all read a Survey, and none of them can change it.
 import ./neighbors
 import ./plant { Part, Plant }
-import ./trellis { Point }
+import ./trellis { Point, Trellis }
 
 pub data Place {
   foot: Point,
   end: Point,  // the same as the foot, for all but stems
   order: Int,  // 0 on the main shoot, 1 on its side branches, and so on
+}
+
+// Whether any of the part lies beyond the trellis.
+pub fn Place.is_beyond(self, frame: Trellis) -> Bool {
+  not frame.holds(@foot) or not frame.holds(@end)
 }
 
 // Each list has an entry for each symbol.

@@ -1,0 +1,154 @@
+// The formulas in rules, signals and cuts, and what they come to for one part of a plant.
+import random { Rng }
+import ./plant { Kind }
+import ./survey { Survey }
+import ./trellis { Trellis }
+
+pub type Direction = above | below
+
+// The way from a part to another, such as `below.above`. It's empty for the part itself.
+pub type Route = List<Direction>
+
+pub type Measure = age | length | angle | height | across | order
+pub type Function = min | max | random
+
+pub table Operator | sign: Str {
+  plus             | "+"
+  minus            | "-"
+  times            | "*"
+  over             | "/"
+}
+
+// A sign comes before any shorter one that it starts with, since they're tried in this order.
+pub table Comparison | sign: Str {
+  at_most            | "<="
+  at_least           | ">="
+  less               | "<"
+  more               | ">"
+  unequal            | "!="
+  equal              | "="
+}
+
+pub type Number =
+  | constant(F64)
+  | week
+  | measure(Route, Measure)
+  | value(Route, slot: Int)
+  | chain(Number, List<(Operator, Number)>)  // worked out from left to right
+  | call(Function, Number, Number)
+  | choice(Condition, Number, Number)
+
+pub type Condition =
+  | compare(Number, Comparison, Number)
+  | is_kind(Route, Kind?)  // With none, the route leads to no part.
+  | outside(Route)
+  | opposite(Condition)
+  | all_of(List<Condition>)
+  | any_of(List<Condition>)
+
+// All that a formula can see.
+pub data Scene { survey: read Survey, trellis: Trellis, week: Int }
+
+pub table Problem | message: Str {
+  divided_by_zero | "a formula divides by zero"
+  too_large       | "a formula's result is too large"
+}
+
+// What the formula comes to for the part at `at`.
+pub fn Number.evaluate(self, scene: Scene, at: Int, edit dice: Rng) -> F64 {
+  match self {
+    :constant(number) => number
+    :week => F64(scene.week)
+    // A neighbor that isn't there reads as 0, so a signal fades once its source is cut off.
+    :measure(route, measure) =>
+      scene.follow(at, route).map(to => scene.measure(to, measure)) else 0.0
+    :value(route, slot) =>
+      scene.follow(at, route).map(to => scene.survey.part(to).values[slot]) else 0.0
+    :chain(first, rest) => {
+      var total = first.evaluate(scene, at, edit dice)
+      for (operator, next) in rest {
+        total = operator.apply(total, next.evaluate(scene, at, edit dice))
+      }
+
+      total
+    }
+    :call(function, first, second) => {
+      a = first.evaluate(scene, at, edit dice)
+      b = second.evaluate(scene, at, edit dice)
+      match function {
+        :min => min(a, b)
+        :max => max(a, b)
+        :random => finite(a + (b - a) * dice.float())
+      }
+    }
+    :choice(condition, yes, no) => {
+      if condition.holds(scene, at, edit dice) { return yes.evaluate(scene, at, edit dice) }
+      no.evaluate(scene, at, edit dice)
+    }
+  }
+}
+
+pub fn Condition.holds(self, scene: Scene, at: Int, edit dice: Rng) -> Bool {
+  match self {
+    :compare(first, comparison, second) => {
+      a = first.evaluate(scene, at, edit dice)
+      comparison.holds(a, second.evaluate(scene, at, edit dice))
+    }
+    :is_kind(route, kind) => scene.follow(at, route).map(to => scene.survey.part(to).kind) == kind
+    :outside(route) =>
+      scene.follow(at, route) is some(to) and scene.survey.places[to].is_beyond(scene.trellis)
+    :opposite(condition) => not condition.holds(scene, at, edit dice)
+    :all_of(conditions) => conditions.all(each => each.holds(scene, at, edit dice))
+    :any_of(conditions) => conditions.any(each => each.holds(scene, at, edit dice))
+  }
+}
+
+fn Scene.follow(self, from: Int, route: Route) -> Int? {
+  var at = from
+  for direction in route {
+    at = match direction {
+      :above => try @survey.above[at]
+      :below => try @survey.below[at]
+    }
+  }
+
+  at
+}
+
+fn Scene.measure(self, at: Int, measure: Measure) -> F64 {
+  part = @survey.part(at)
+  place = @survey.places[at]
+  match measure {
+    :age => F64(part.age)
+    :length => part.length
+    :angle => part.angle
+    :height => place.end.y
+    :across => place.end.x
+    :order => F64(place.order)
+  }
+}
+
+fn Operator.apply(self, a: F64, b: F64) -> F64 {
+  finite(match self {
+    :plus => a + b
+    :minus => a - b
+    :times => a * b
+    :over => if b == 0.0 { fail Problem.divided_by_zero } else { a / b }
+  })
+}
+
+fn finite(number: F64) -> F64 {
+  if not number.is_finite() { fail Problem.too_large }
+  number
+}
+
+fn Comparison.holds(self, a: F64, b: F64) -> Bool {
+  match self {
+    :at_most => a <= b
+    :at_least => a >= b
+    :less => a < b
+    :more => a > b
+    :unequal => a != b
+    :equal => a == b
+  }
+}
