@@ -52,7 +52,12 @@ pub data Scene { survey: read Survey, trellis: Trellis, week: Int }
 pub table Problem | message: Str {
   divided_by_zero | "a formula divides by zero"
   too_large       | "a formula's result is too large"
+  negative_length | "a stem's length is below 0"
+  bad_chance      | "a chance isn't between 0% and 100%"
 }
+
+// A problem, with the line of the garden file that it's in.
+pub data Fault { line: Int, problem: Problem }
 
 // What the formula comes to for the part at `at`.
 pub fn Number.evaluate(self, scene: Scene, at: Int, edit dice: Rng) -> F64 {
