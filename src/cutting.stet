@@ -40,14 +40,11 @@ pub fn apply(symbols: [Symbol], cuts: [Cut?]) -> Plant {
   require cuts.size == symbols.size
   claim identical(result, remains(symbols, cuts, symbols.size))
 
-  below = neighbors.all_below(symbols)
-  var kept: Plant = [], beyond = List<Bool>()
+  beyond = all_beyond(symbols, cuts)
+  var kept: Plant = []
   for at, symbol in symbols {
-    invariant beyond.size == at
-    invariant every done in 0..at { beyond[done] == is_beyond(symbols, cuts, done) }
     invariant identical(kept, remains(symbols, cuts, at))
 
-    beyond.push(below[at] is some(bearer) and (cuts[bearer] is not none or beyond[bearer]))
     match symbol {
       :open | :close => kept.push(symbol)
       :part(_) if beyond[at] => {}
@@ -60,6 +57,32 @@ pub fn apply(symbols: [Symbol], cuts: [Cut?]) -> Plant {
   }
 
   kept
+}
+
+// How many times the gardener has to cut. A cut that's beyond another needn't be made.
+pub fn count_needed(symbols: [Symbol], cuts: [Cut?]) -> Int {
+  var needed = 0
+  for at, is_gone in all_beyond(symbols, cuts) {
+    if cuts[at] is not none and not is_gone { needed += 1 }
+  }
+
+  needed
+}
+
+fn all_beyond(symbols: [Symbol], cuts: [Cut?]) -> List<Bool> {
+  require cuts.size == symbols.size
+  claim result.size == symbols.size
+  claim every at in 0..symbols.size { result[at] == is_beyond(symbols, cuts, at) }
+
+  var beyond = List<Bool>()
+  for at, below in neighbors.all_below(symbols) {
+    invariant beyond.size == at
+    invariant every done in 0..at { beyond[done] == is_beyond(symbols, cuts, done) }
+
+    beyond.push(below is some(bearer) and (cuts[bearer] is not none or beyond[bearer]))
+  }
+
+  beyond
 }
 
 // No cut leaves a part hanging in the air, or grafts it onto another: each part that's left has the

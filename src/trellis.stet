@@ -30,6 +30,13 @@ pub fn Trellis.exit(self, foot: Point, end: Point) -> F64? {
   )
 }
 
+// The same for a level line: the fraction of a stem that lies before it first rises above it.
+pub fn exit_above(height: F64, foot: Point, end: Point) -> F64? {
+  if foot.y > height + hair { return 0.0 }
+  if end.y <= height + hair { return none }
+  fraction_between(foot.y, end.y, foot.y, height)
+}
+
 fn fraction_between(from: F64, to: F64, low: F64, high: F64) -> F64 {
   if low - hair <= to <= high + hair { return 1.0 }
   edge = if to > high { high } else { low }

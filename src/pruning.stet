@@ -1,0 +1,86 @@
+// Pruning plans: when to cut, and where.
+import random
+import ./cutting { Cut }
+import ./formula { Condition, Fault, Scene }
+import ./plant { Kind, Plant }
+import ./survey { Place, Survey }
+import ./trellis
+
+pub data Plan { name: Text, steps: List<Step> = [] }
+pub data Step { line: Int, schedule: Schedule, action: Action }
+
+pub data Schedule { first: Int, last: Int, interval: Int = 1 }
+  where 1 <= first <= last and interval >= 1
+
+pub type Action = remove(Selection) | trim_to_trellis | trim_to_height(F64)
+pub type Rank = highest | lowest | oldest
+
+// The parts of one kind that meet the condition, or with `only`, just so many of them.
+pub data Selection { kind: Kind, only: (Rank, Size)? = none, condition: Condition? = none }
+
+pub data Pruned { left: Plant, cuts: Int }
+
+pub fn Schedule.includes(self, week: Int) -> Bool {
+  @first <= week <= @last and (week - @first) % @interval == 0
+}
+
+// `turn` counts the steps that were taken before this one in the same week.
+pub fn Step.carry_out(self, scene: Scene, turn: Int) -> Pruned uses nothing {
+  cuts = match @action {
+    :remove(selection) => selection.cuts(scene, turn) catch problem {
+      fail Fault { line: @line, problem }
+    }
+    :trim_to_trellis => trim(scene.survey, place => scene.trellis.exit(place.foot, place.end))
+    :trim_to_height(height) =>
+      trim(scene.survey, place => trellis.exit_above(height, place.foot, place.end))
+  }
+
+  symbols = scene.survey.symbols
+  Pruned { left: cutting.apply(symbols, cuts), cuts: cutting.count_needed(symbols, cuts) }
+}
+
+fn Selection.cuts(self, scene: Scene, turn: Int) -> List<Cut?> {
+  var chosen = List<Int>()
+  for at, symbol in scene.survey.symbols {
+    :part(part) = symbol else continue
+    if part.kind != @kind { continue }
+    if @condition is some(condition) {
+      // These dice are apart from those that the part grows by, and from each other step's.
+      var dice = random.stream(~part.luck, scene.week)
+      dice = random.stream(dice.next(), turn)
+      if not condition.holds(scene, at, edit dice) { continue }
+    }
+
+    chosen.push(at)
+  }
+
+  if @only is some((rank, count)) {
+    chosen.sort_by(at => rank.key(scene.survey, at))
+    chosen.truncate(count)
+  }
+
+  var cuts: List<Cut?> = List.filled(scene.survey.symbols.size, none)
+  for at in chosen { cuts[at] = :whole }
+  cuts
+}
+
+// The part with the smallest key is cut first.
+fn Rank.key(self, vine: Survey, at: Int) -> F64 {
+  match self {
+    :highest => -vine.places[at].end.y
+    :lowest => vine.places[at].end.y
+    :oldest => -F64(vine.part(at).age)
+  }
+}
+
+// Cuts each stem at the fraction of its length that `exit` gives.
+fn trim(vine: Survey, exit: fn(Place) -> F64?) -> List<Cut?> {
+  var cuts: List<Cut?> = List.filled(vine.symbols.size, none)
+  for at, symbol in vine.symbols {
+    if symbol is :part(part) and exit(vine.places[at]) is some(fraction) {
+      cuts[at] = if fraction > 0.0 { :leaving(part.length * fraction) } else { :whole }
+    }
+  }
+
+  cuts
+}

@@ -1,0 +1,46 @@
+import ./samples { spelled, spelling }
+import ./trellis { Trellis }
+
+fn prune(take symbols: Plant, action: Action) -> Pruned {
+  vine = Survey(symbols)
+  step = Step { line: 1, schedule: Schedule { first: 1, last: 1 }, action }
+  step.carry_out(Scene { survey: vine, trellis: Trellis { width: 30.0, height: 20.0 }, week: 1 }, 0)
+}
+
+fn outcome(letters: Str, action: Action) -> Text {
+  pruned = prune(spelled(letters), action)
+  "{spelling(pruned.left)} by {pruned.cuts}"
+}
+
+test "a schedule repeats from its first week, up to its last" {
+  schedule = Schedule { first: 3, last: 7, interval: 2 }
+  expect [1, 2, 3, 4, 5, 6, 7, 8, 9].filter(week => schedule.includes(week)) == [3, 5, 7]
+}
+
+test "parts are chosen by kind, condition and rank" {
+  vine = "S[T]S[T]ST"
+  on_the_side = Condition.compare(:measure([], :order), :more, :constant(0.0))
+  tips = Selection { kind: :tip }
+  expect outcome(vine, :remove(tips)) == "S[]S[]S by 3"
+  expect outcome(vine, :remove(Selection { ..tips, only: (:lowest, 2) })) == "S[]S[]ST by 2"
+  expect outcome(vine, :remove(Selection { ..tips, only: (:highest, 9) })) == "S[]S[]S by 3"
+  expect outcome(vine, :remove(Selection { ..tips, only: (:highest, 1), condition: on_the_side }))
+    == "S[T]S[]ST by 1"
+  expect outcome(vine, :remove(Selection { kind: :flower })) == "S[T]S[T]ST by 0"
+}
+
+test "a tie goes to the part that branches off first" {
+  expect outcome("S[T]ST", :remove(Selection { kind: :tip, only: (:oldest, 1) })) == "S[]ST by 1"
+}
+
+test "a trim cuts through a stem where it crosses the edge" {
+  pruned = prune(spelled("S[SSST]S[F]SST"), :trim_to_trellis)
+  expect spelling(pruned.left) == "S[SS]S[F]" and pruned.cuts == 2
+  expect pruned.left[3] is :part(stub) and stub.length == 5.0
+  expect prune(pruned.left, :trim_to_trellis).cuts == 0
+}
+
+test "a trim to a height leaves the sides alone" {
+  expect outcome("S[SSST]S[F]ST", :trim_to_height(12.0)) == "S[SSST]S[] by 1"
+  expect outcome("ST", :trim_to_height(0.0)) == " by 1"
+}
