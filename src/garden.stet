@@ -1,0 +1,199 @@
+// A garden file: the trellis, the rules that the vine grows by, and the pruning plans. README.md
+// describes the language.
+import scan
+import ./growth { Field, Piece, Rule, Rules, Settings, Signal }
+import ./plant { Kind }
+import ./pruning { Plan }
+import ./reader { Reader }
+import ./trellis { Trellis }
+
+pub type Natural = Int where it >= 0
+
+pub data Garden {
+  trellis: Trellis,
+  weeks: Natural,
+  seed: Natural,
+  values: List<F64>,  // what each value and signal starts as
+  start: Start,
+  rules: Rules,
+  plans: List<Plan>,  // The first is always `unpruned`.
+}
+
+pub data Start { line: Int, pieces: List<Piece> }
+
+// What has been read so far.
+type Draft {
+  reader: Reader,
+  lines: scan.LineIndex,
+  trellis: Trellis? = none,
+  weeks: Int? = none,
+  seed: Int? = none,
+  values: Map<Int, F64> = Map(),  // by slot
+  start: Start? = none,
+  rules: Rules = Rules {},
+  plans: List<Plan> = [Plan { name: "unpruned" }],
+}
+
+pub fn parse(text: Str) -> Garden {
+  var draft = Draft { reader: Reader(text), lines: scan.LineIndex(text) }
+  while draft.reader.input.skip_to_token() is not none {
+    draft.statement() catch TooDeep(_) {
+      fail draft.reader.input.error("this is nested too deeply")
+    }
+  }
+
+  draft.finish()
+}
+
+fn Draft.finish(self) -> Garden {
+  var values = List<F64>()
+  for slot, (name, first_use) in @reader.names {
+    values.push(
+      @values.get(slot) else fail @error(first_use, "there's no value or signal called `{name}`")
+    )
+  }
+
+  Garden {
+    trellis: @trellis else fail @missing("trellis 90 by 120"),
+    weeks: @weeks else fail @missing("weeks 12"),
+    seed: @seed else 1,
+    values,
+    start: @start else fail @missing("start Tip"),
+    rules: @rules,
+    plans: @plans,
+  }
+}
+
+fn Draft.error(self, at: Size, message: Str) -> scan.ParseError {
+  @reader.input.error_at(at, message)
+}
+
+fn Draft.missing(self, example: Str) -> scan.ParseError {
+  @error(0, "the file needs a line such as `{example}`")
+}
+
+fn Draft.statement(edit self) {
+  at = @reader.here()
+  line = @lines.line_at(at)
+  word = @reader.next_word()
+  if @has_read(word) { fail @error(at, "`{word}` is given twice") }
+
+  if @reader.eat("trellis") {
+    width = @dimension()
+    @reader.demand("by")
+    @trellis = Trellis { width, height: @dimension() }
+  } else if @reader.eat("weeks") {
+    @weeks = @reader.whole_number(0)
+  } else if @reader.eat("seed") {
+    @seed = @reader.whole_number(0)
+  } else if @reader.eat("value") {
+    slot = @declaration()
+    @values[slot] = if @reader.eat("-") { -@reader.decimal() } else { @reader.decimal() }
+  } else if @reader.eat("signal") {
+    slot = @declaration()
+    @values[slot] = 0.0
+    @rules.signals.push(Signal { line, slot, level: @reader.number() })
+  } else if @reader.eat("start") {
+    @start = Start { line, pieces: @pieces(none) }
+  } else if @reader.eat("rule") {
+    @rules.rules.push(@rule(line))
+  } else {
+    fail @reader.expected("trellis, weeks, seed, value, signal, start or rule")
+  }
+}
+
+// Whether this is a statement that a file can have only one of, and there has been one.
+fn Draft.has_read(self, word: Str) -> Bool {
+  match word {
+    "trellis" => @trellis is not none
+    "weeks" => @weeks is not none
+    "seed" => @seed is not none
+    "start" => @start is not none
+    else => false
+  }
+}
+
+fn Draft.dimension(edit self) -> F64 {
+  at = @reader.here()
+  size = @reader.decimal()
+  if size <= 0.0 { fail @error(at, "a trellis's size has to be more than 0") }
+  size
+}
+
+// Reads `name =`, and returns the name's slot.
+fn Draft.declaration(edit self) -> Int {
+  at = @reader.here()
+  slot = @reader.eat_name() else fail @reader.expected("a name of your own, in small letters")
+  if @values.has(slot) {
+    fail @error(at, "`{@reader.names[slot].0}` is declared twice")
+  }
+
+  @reader.demand("=")
+  slot
+}
+
+fn Draft.rule(edit self, line: Int) -> Rule {
+  var rule = Rule { line, kind: @reader.kind(), pieces: [] }
+  if @reader.eat("when") { rule.condition = @reader.condition() }
+  if @reader.eat("chance") { rule.chance = @reader.number() }
+  @reader.demand("->")
+  if not @reader.eat("nothing") { rule.pieces = @pieces(rule.kind) }
+  rule
+}
+
+// `subject` is the kind of part that's being rewritten, or none for the starting plant.
+fn Draft.pieces(edit self, subject: Kind?) -> List<Piece> {
+  var pieces = List<Piece>(), depth = 0
+  loop {
+    at = @reader.here()
+    if @reader.eat("[") {
+      depth += 1
+      pieces.push(:open)
+    } else if depth > 0 and @reader.eat("]") {
+      depth -= 1
+      pieces.push(:close)
+    } else if @reader.eat("self") {
+      kind = subject else fail @error(at, "there's no `self` yet at the start")
+      if pieces.any(piece => piece is :same(_)) { fail @error(at, "`self` can't be in two places") }
+      pieces.push(:same(@settings(kind)))
+    } else if @reader.next_word().get(0) is some('A'..='Z') or pieces.is_empty() {
+      pieces.push(@fresh_part())
+    } else if depth > 0 {
+      fail @reader.expected("a part or `]`")
+    } else {
+      return pieces
+    }
+  }
+}
+
+fn Draft.fresh_part(edit self) -> Piece {
+  at = @reader.here()
+  kind = @reader.kind()
+  settings = @settings(kind)
+  if kind is :stem and not settings.any(((field, _)) => field is :length) {
+    fail @error(at, "a new stem needs a length, as in `Stem(length = 8)`")
+  }
+
+  :fresh(kind, settings)
+}
+
+fn Draft.settings(edit self, kind: Kind) -> Settings {
+  var settings: Settings = []
+  if not @reader.eat("(") { return settings }
+  loop {
+    at = @reader.here()
+    field = @field()
+    if field is :length and kind is not :stem { fail @error(at, "only a stem has a length") }
+    if settings.any(((earlier, _)) => earlier == field) { fail @error(at, "this is set twice") }
+    @reader.demand("=")
+    settings.push((field, @reader.number()))
+    if @reader.eat(")") { return settings }
+    if not @reader.eat(",") { fail @reader.expected("`,` or `)`") }
+  }
+}
+
+fn Draft.field(edit self) -> Field {
+  if @reader.eat("length") { return :length }
+  if @reader.eat("angle") { return :angle }
+  :value(@reader.eat_name() else fail @reader.expected("length, angle, a value or a signal"))
+}
