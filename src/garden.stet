@@ -3,9 +3,11 @@
 import scan
 import ./growth { Field, Piece, Rule, Rules, Settings, Signal }
 import ./plant { Kind }
-import ./pruning { Plan }
+import ./pruning { Action, Plan, Rank, Schedule, Selection, Step }
 import ./reader { Reader }
 import ./trellis { Trellis }
+
+const plan_name_bytes = ascii_set_where(c => c is 'a'..='z' | 'A'..='Z' | '0'..='9' | '_' | '-')
 
 pub type Natural = Int where it >= 0
 
@@ -97,8 +99,17 @@ fn Draft.statement(edit self) {
     @start = Start { line, pieces: @pieces(none) }
   } else if @reader.eat("rule") {
     @rules.rules.push(@rule(line))
+  } else if @reader.eat("plan") {
+    @plans.push(Plan { name: @plan_name(line) })
+  } else if @reader.eat("week") {
+    if @plans.size == 1 {
+      fail @error(at, "a week's cuts need a `plan` line above them")
+    }
+
+    step = Step { line, schedule: @schedule(), action: @action() }
+    @plans[@plans.size - 1].steps.push(step)
   } else {
-    fail @reader.expected("trellis, weeks, seed, value, signal, start or rule")
+    fail @reader.expected("trellis, weeks, seed, value, signal, start, rule, plan or week")
   }
 }
 
@@ -196,4 +207,61 @@ fn Draft.field(edit self) -> Field {
   if @reader.eat("length") { return :length }
   if @reader.eat("angle") { return :angle }
   :value(@reader.eat_name() else fail @reader.expected("length, angle, a value or a signal"))
+}
+
+fn Draft.plan_name(edit self, line: Int) -> Text {
+  after_keyword = @reader.input.offset()
+  at = @reader.here()
+  name: Text = @reader.input.eat_word(plan_name_bytes)
+  if name.is_empty() or @lines.line_at(at) != line {
+    fail @error(after_keyword, "a plan needs a name, as in `plan pinch-once`")
+  }
+
+  if @plans.any(plan => plan.name == name) {
+    fail @error(at, "there's already a plan called `{name}`")
+  }
+
+  name
+}
+
+// Reads `3:`, `3 to 9:`, `3 onward:` or `3 to 9 every 2:`.
+fn Draft.schedule(edit self) -> Schedule {
+  first = @reader.whole_number(1)
+  if @reader.eat(":") { return Schedule { first, last: first } }
+  last = if @reader.eat("to") {
+    @reader.whole_number(first)
+  } else if @reader.eat("onward") {
+    Int.max_value()
+  } else {
+    fail @reader.expected("`:`, `to` or `onward`")
+  }
+
+  interval = if @reader.eat("every") { @reader.whole_number(1) } else { 1 }
+  @reader.demand(":")
+  Schedule { first, last, interval }
+}
+
+fn Draft.action(edit self) -> Action {
+  if @reader.eat("pinch") { return :remove(@selection(:tip)) }
+  if @reader.eat("cut") { return :remove(@selection(none)) }
+  if not @reader.eat("trim") { fail @reader.expected("pinch, cut or trim") }
+  @reader.demand("to")
+  if @reader.eat("trellis") { return :trim_to_trellis }
+  if not @reader.eat("height") { fail @reader.expected("`trellis` or `height`") }
+  :trim_to_height(@reader.decimal())
+}
+
+// Reads `2 highest Stem where order > 0`. The kind is left out if it's `implied`.
+fn Draft.selection(edit self, implied: Kind?) -> Selection {
+  var only: (Rank, Int)? = none
+  if @reader.input.skip_to_token() is some('0'..='9') {
+    count = @reader.whole_number(1)
+    rank = Rank.all.first_where(each => @reader.eat(each.name))
+      else fail @reader.expected("highest, lowest or oldest")
+    only = (rank, count)
+  }
+
+  var selection = Selection { kind: implied else @reader.kind(), only }
+  if @reader.eat("where") { selection.condition = @reader.condition() }
+  selection
 }

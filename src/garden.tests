@@ -52,3 +52,43 @@ test "a mistake is named, with its place" {
 
 expect complaint("{basics}rule Bud -> Tip]").ends_with("but found `]`")
 expect complaint("signal a = " + "(".repeat(9999)).ends_with("this is nested too deeply")
+
+test "each plan has the steps that follow its name" {
+  plans = parse("""
+    {basics}plan soft
+      week 2: pinch
+    plan hard-2
+      week 3 to 9 every 2: cut 2 oldest Stem where outside
+      week 4 onward: trim to trellis
+      week 5: trim to height 40
+    """).plans
+
+  expect plans.map(plan => "{plan.name} {plan.steps.size}") == ["unpruned 0", "soft 1", "hard-2 3"]
+  expect plans[1].steps[0] == Step {
+    line: 3,
+    schedule: Schedule { first: 2, last: 2 },
+    action: :remove(Selection { kind: :tip }),
+  }
+
+  hard = plans[2].steps
+  expect hard[0].schedule == Schedule { first: 3, last: 9, interval: 2 }
+  expect hard[0].action
+    == :remove(Selection { kind: :stem, only: (:oldest, 2), condition: :outside([]) })
+  expect hard[1].schedule.includes(1_000_000) and hard[1].action == :trim_to_trellis
+  expect hard[2].action == :trim_to_height(40.0)
+}
+
+test "a mistake in a plan is named, with its place" {
+  (text, expected) = each(
+    ("week 1: pinch", "1: a week's cuts need a `plan` line above them"),
+    ("plan\nweek 1: pinch", "5: a plan needs a name, as in `plan pinch-once`"),
+    ("plan unpruned", "6: there's already a plan called `unpruned`"),
+    ("plan a week 0: pinch", "13: this number has to be at least 1"),
+    ("plan a week 5 to 4: pinch", "18: this number has to be at least 5"),
+    ("plan a week 5 onward every 0: pinch", "28: this number has to be at least 1"),
+    ("plan a week 5: water", "16: expected pinch, cut or trim, but found `water`"),
+    ("plan a week 5: pinch 2", "23: expected highest, lowest or oldest, but the file ends"),
+  )
+
+  expect complaint("{basics}{text}") == "2:{expected}"
+}

@@ -16,7 +16,7 @@ pub type Action = remove(Selection) | trim_to_trellis | trim_to_height(F64)
 pub type Rank = highest | lowest | oldest
 
 // The parts of one kind that meet the condition, or with `only`, just so many of them.
-pub data Selection { kind: Kind, only: (Rank, Size)? = none, condition: Condition? = none }
+pub data Selection { kind: Kind, only: (Rank, Int)? = none, condition: Condition? = none }
 
 pub data Pruned { left: Plant, cuts: Int }
 
@@ -54,7 +54,7 @@ fn Selection.cuts(self, scene: Scene, turn: Int) -> List<Cut?> {
     chosen.push(at)
   }
 
-  if @only is some((rank, count)) {
+  if @only is some((rank, count)) and count < chosen.size {
     chosen.sort_by(at => rank.key(scene.survey, at))
     chosen.truncate(count)
   }
