@@ -1,0 +1,69 @@
+// Grows a garden's vine week by week, under one plan.
+import random
+import ./formula { Fault, Problem, Scene }
+import ./garden { Garden }
+import ./growth
+import ./plant { Part, Plant }
+import ./pruning { Plan }
+import ./survey { Survey, TooLong }
+
+// The vine at the end of a week, after it has grown and been cut. Week 0 is the starting plant.
+pub data Week { number: Int, vine: Survey, cuts: Int }
+
+// Why a season couldn't go on.
+pub data Stopped { plan: Text, seed: u64, week: Int, line: Int?, reason: Text }
+
+// Shows each week to `visit`, and returns the last. Since it uses no port, it can't read a clock, a
+// file or the system's random numbers, so the same seed grows the same plant.
+pub fn run(setup: Garden, plan: Plan, seed: u64, visit: fn(Week)) -> Week uses nothing {
+  var number = 0
+  last = {
+    var week = sow(setup, seed)
+    visit(week)
+    while number < setup.weeks {
+      number += 1
+      week = week.next(setup, plan)
+      visit(week)
+    }
+
+    week
+  } catch cause {
+    (line, reason) = match cause {
+      Fault(fault) => (some(fault.line), fault.problem.message)
+      TooLong(_) => (none, "the vine is too long to measure")
+    }
+
+    fail Stopped { plan: plan.name, seed, week: number, line, reason }
+  }
+
+  last
+}
+
+// The starting plant sprouts from a bud at the root, as if by a rule.
+fn sow(setup: Garden, seed: u64) -> Week {
+  bud = Part { kind: :bud, values: setup.values }
+  pot = Week { number: 0, vine: Survey([:part(bud)]), cuts: 0 }
+  var dice = random.new(seed)
+  seedling = growth.sprout(setup.start.pieces, bud, pot.scene(setup), 0, edit dice) catch problem {
+    fail Fault { line: setup.start.line, problem }
+  }
+
+  Week { ..pot, vine: Survey(seedling) }
+}
+
+fn Week.next(self, setup: Garden, plan: Plan) -> Week {
+  number = @number + 1
+  grown = setup.rules.grow(Scene { ..@scene(setup), week: number })
+  var week = Week { number, vine: Survey(grown), cuts: 0 }
+  for turn, step in plan.steps.filter(each => each.schedule.includes(number)) {
+    pruned = step.carry_out(week.scene(setup), turn)
+    week.cuts += pruned.cuts
+    week.vine = Survey(pruned.left)
+  }
+
+  week
+}
+
+fn Week.scene(self, setup: Garden) -> Scene {
+  Scene { survey: @vine, trellis: setup.trellis, week: @number }
+}

@@ -1,0 +1,110 @@
+import ./samples { spelling }
+
+// Grows the file's last plan.
+fn weeks_of(text: Str, seed: u64 = 1) -> List<Week> {
+  setup = garden.parse("trellis 60 by 60\n{text}")
+  var weeks = List<Week>()
+  _ = run(setup, setup.plans[setup.plans.size - 1], seed, week => weeks.push(week))
+  weeks
+}
+
+fn story(text: Str) -> Text {
+  weeks_of(text).map(week => spelling(week.vine.symbols)).join(" ")
+}
+
+fn parts(week: Week) -> List<Part> {
+  week.vine.symbols.filter_map(symbol => if symbol is :part(part) { some(part) } else { none })
+}
+
+test "Lindenmayer's algae" {
+  expect story("weeks 4 start Tip rule Tip -> Tip Bud rule Bud -> Tip") == "T TB TBT TBTTB TBTTBTBT"
+}
+
+test "a tip holds back the buds below it, and after a pinch they wake from the top down" {
+  node = "Stem(length = 1, auxin = 1) [Bud]"
+  rules = """
+    weeks 5
+    signal auxin = if above is Tip then 1 else above.auxin
+    start {node} {node} Tip
+    rule Bud when below.auxin = 0 -> Flower
+    """
+  expect story(rules).words().all(week => week == "S[B]S[B]T")
+  expect story("{rules} plan pinch week 2: pinch")
+    == "S[B]S[B]T S[B]S[B]T S[B]S[B] S[B]S[B] S[B]S[F] S[F]S[F]"
+}
+
+test "signals and settings read last week's numbers, and new parts inherit this week's" {
+  weeks = weeks_of("""
+    weeks 1 signal a = b signal b = a value c = 0 value d = 0
+    start Tip(a = 1, b = 2, c = 3, angle = 40)
+    rule Tip -> Leaf(c = a, d = c)
+    """)
+  expect parts(weeks[1])[0].values == [2.0, 1.0, 1.0, 3.0]
+  expect parts(weeks[1])[0].angle == 40.0
+}
+
+test "a week's cuts come after its growth, in the order written" {
+  expect story("""
+    weeks 2 start Tip rule Tip -> Bud Tip
+    plan p week 1: pinch week 1: cut Bud where above is nothing
+    """)
+    == "T  "
+}
+
+test "a season that stops says where and when" {
+  expect story("weeks 9 start Tip\nrule Tip when 1 / (week - 3) > 9 -> Bud") fails Stopped {
+    week: 3,
+    line: some(3),
+    ..,
+  }
+
+  expect story("weeks 9 start Stem(length = -1)") fails Stopped { week: 0, line: some(2), .. }
+}
+
+const twins = """
+  weeks 6
+  value twin = 0
+  start [Tip(twin = 1, angle = -30)] [Tip(twin = 2, angle = 30)]
+  rule Tip -> Stem(length = random(5, 15)) [Bud(angle = random(-180, 180))] self
+  rule Bud chance 50% -> Tip
+
+  """
+
+test "the same seed grows the same plant, and another seed doesn't" (seed: u64) {
+  text = "{twins} plan p week 3: pinch where random(0, 1) < 0.3"
+  expect parts(weeks_of(text, seed)[6]) == parts(weeks_of(text, seed)[6])
+  expect parts(weeks_of(text, seed)[6]) != parts(weeks_of(text, seed +% 1)[6])
+}
+
+test "a cut on one shoot doesn't change the luck of another" (seed: u64) {
+  left_alone = parts(weeks_of(twins, seed)[6])
+  pinched = parts(weeks_of("{twins} plan p week 2: pinch where twin = 1", seed)[6])
+  expect pinched != left_alone
+  expect pinched.filter(part => part.values[0] == 2.0)
+    == left_alone.filter(part => part.values[0] == 2.0)
+}
+
+test "a trim leaves nothing outside, takes nothing it needn't, and moves nothing" (seed: u64) {
+  frame = garden.parse("trellis 60 by 60 {twins}").trellis
+  whole = weeks_of(twins, seed)[6].vine
+  trimmed = weeks_of("{twins} plan p week 6: trim to trellis", seed)[6].vine
+  expect not trimmed.places.any(place => place.is_beyond(frame))
+
+  for at, symbol in whole.symbols {
+    :part(part) = symbol else continue
+    var below = whole.below[at]
+    while below is some(bearer) and not whole.places[bearer].is_beyond(frame) {
+      below = whole.below[bearer]
+    }
+
+    found = trimmed.symbols.find_where(each => each is :part(other) and other.luck == part.luck)
+    expect (found is none) == (below is not none)
+    place = trimmed.places[found else continue]
+    if whole.places[at].is_beyond(frame) {
+      to_the_edge = min(30.0 - place.end.x.abs(), min(place.end.y, 60.0 - place.end.y))
+      expect place.foot == whole.places[at].foot and to_the_edge < 1.0e-9
+    } else {
+      expect place == whole.places[at]
+    }
+  }
+}
