@@ -74,7 +74,7 @@ fn run(options: Options) {
     }
   }
 
-  io.with_stdout(add => add(made.table)) catch e {
+  io.with_stdout(add => add("{made.sketch}\n{made.table}")) catch e {
     fail Failure { exit_code: output_lost, message: "the output is incomplete: {e}" }
   }
 }

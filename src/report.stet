@@ -4,9 +4,11 @@ import ./counts
 import ./garden { Garden }
 import ./pruning { Plan }
 import ./season
+import ./sketch
 import ./survey { Survey }
+import ./view { Panel }
 
-pub data Report { table: Text }
+pub data Report { sketch: Text, table: Text }
 
 const columns: List<Text> = ["tips", "flowers", "shoots beyond", "cover %", "cuts"]
 
@@ -19,11 +21,12 @@ fn figures(setup: Garden, vine: Survey, cuts: Int) -> List<Int> {
 // One plan, week by week.
 pub fn diary(setup: Garden, plan: Plan) -> Report uses nothing {
   var rows = List<List<Text>>()
-  _ = season.run(setup, plan, u64(setup.seed), week => {
+  last = season.run(setup, plan, u64(setup.seed), week => {
     rows.push(row("{week.number}", figures(setup, week.vine, week.cuts).map(figure => "{figure}")))
   })
 
-  Report { table: tabulate("week", :right, rows) }
+  panel = Panel { title: "{plan.name}, week {last.number}, seed {setup.seed}", vine: last.vine }
+  Report { sketch: sketch.draw(setup.trellis, [panel]), table: tabulate("week", :right, rows) }
 }
 
 fn row(label: Str, take cells: List<Text>) -> List<Text> {

@@ -1,0 +1,38 @@
+import ./plant { Part }
+import ./samples { spelled }
+
+const low = Trellis { width: 120.0, height: 20.0 }
+
+fn panel(title: Str, letters: Str) -> Panel { Panel { title, vine: Survey(spelled(letters)) } }
+
+test "each part is drawn in its place, beyond the trellis too" {
+  expect draw(low, [panel("a", "S[SSF]S[B]ST")]) == """
+    a
+                            ^
+                            |
+    :.......................o.......................:
+    :                       |                       :
+    :                       |-------*               :
+    :                       |                       :
+    :.......................|.......................:
+
+    {legend}
+    """
+}
+
+test "sketches stand two abreast, to one scale" {
+  lines = draw(low, [panel("a", "ST"), panel("b", "SSST"), panel("c", "")]).lines()
+  expect lines[0].words().list() == ["a", "b"] and lines[9] == "c"
+  expect lines[1].find('^') == 53 + 24 and lines[5].find('^') == 24
+}
+
+test "any vine fits its sketch" (stems: List<(u32, i16)>, width: u16, height: u16) {
+  unit = each(1.0e-300, 1.0, 1.0e290)
+  vine = Survey(stems.map(((length, angle)) => {
+    plant.Symbol.part(Part { kind: :stem, length: F64(length) * unit, angle: F64(angle) })
+  }))
+
+  frame = Trellis { width: F64(width) + 0.5, height: F64(height) + 0.5 }
+  lines = draw(frame, [Panel { title: "a", vine }]).lines()
+  expect lines.size <= 28 and lines.all(line => line.size <= 49)
+}
