@@ -15,10 +15,15 @@ data Options {
 }
 
 type Command =
-  | grow(file: cli.File, Grow)  // follow one plan, week by week
+  | grow(file: cli.File, Grow)        // follow one plan, week by week
+  | compare(file: cli.File, Compare)  // set every plan side by side
 
 data Grow {
   plan: Text = "unpruned",  // the plan to follow
+}
+
+data Compare {
+  runs: report.Runs = 1,  // average over this many seeds
 }
 
 Options is cli.Cli { command as "COMMAND" }
@@ -62,6 +67,7 @@ fn make_report(options: Options) -> Report {
       setup = read_garden(file, options)
       report.diary(setup, find_plan(setup, grow.plan))
     }
+    :compare(file, compare) => report.comparison(read_garden(file, options), compare.runs)
   }
 }
 
@@ -74,7 +80,7 @@ fn run(options: Options) {
     }
   }
 
-  io.with_stdout(add => add("{made.sketch}\n{made.table}")) catch e {
+  io.with_stdout(add => add(made.printout())) catch e {
     fail Failure { exit_code: output_lost, message: "the output is incomplete: {e}" }
   }
 }

@@ -42,6 +42,39 @@ test "grow counts each week" with scenarios {
   })
 }
 
+test "compare shows each plan's last week, and the whole season's cuts" with scenarios {
+  with_tool(() => {
+    printed = run_command("compare pole").stdout
+    expect printed.lines()[0] == "Week 3, seed 1"
+    expect printed.lines()[2].words().list() == ["unpruned", "pinch"]
+    expect printed.ends_with("""
+      plan      tips  flowers  shoots beyond  cover %  cuts
+      unpruned     1        1              1       10     0
+      pinch        1        0              0        8     1
+
+      """)
+  })
+}
+
+test "--runs sums up what each seed grows by itself" with scenarios {
+  with_tool(() => {
+    write_file("luck", "trellis 9 by 9 weeks 4 start Tip rule Tip chance 50% -> [Tip] self")
+    tips = [7, 8, 9, 10, 11]
+      .map(seed => {
+        last_line =
+          run_command("grow luck --seed {seed}").stdout.lines().last() else panic("no table")
+        last_line.words().list()[1].to_int() else panic("not a count")
+      })
+      .sorted()
+
+    expect tips[0] < tips[4]
+    printed = run_command("compare luck --seed 7 --runs 5").stdout
+    expect printed.contains("of seeds 7 to 11\n")
+    expect printed.contains("unpruned  {tips.sum() / 5}.{tips.sum() % 5 * 2} ({tips[0]}-{tips[4]})")
+    expect run_command("compare luck --runs 0").exit_code == 2
+  })
+}
+
 test "--seed takes the place of the file's seed" with scenarios {
   with_tool(() => {
     write_file("pea", example)

@@ -8,7 +8,11 @@ import ./sketch
 import ./survey { Survey }
 import ./view { Panel }
 
-pub data Report { sketch: Text, table: Text }
+pub data Report { title: Text, sketch: Text, table: Text }
+
+pub fn Report.printout(self) -> Text { "{@title}\n\n{@sketch}\n{@table}" }
+
+pub type Runs = Int where it >= 1
 
 const columns: List<Text> = ["tips", "flowers", "shoots beyond", "cover %", "cuts"]
 
@@ -25,8 +29,50 @@ pub fn diary(setup: Garden, plan: Plan) -> Report uses nothing {
     rows.push(row("{week.number}", figures(setup, week.vine, week.cuts).map(figure => "{figure}")))
   })
 
-  panel = Panel { title: "{plan.name}, week {last.number}, seed {setup.seed}", vine: last.vine }
-  Report { sketch: sketch.draw(setup.trellis, [panel]), table: tabulate("week", :right, rows) }
+  panel = Panel { title: "week {last.number}", vine: last.vine }
+  Report {
+    title: "Plan {plan.name}, seed {setup.seed}",
+    sketch: sketch.draw(setup.trellis, [panel]),
+    table: tabulate("week", :right, rows),
+  }
+}
+
+// Every plan, at the end of the season. Each is grown from the same `runs` seeds, counting up from
+// the garden's, and drawn as it grew from the first.
+pub fn comparison(setup: Garden, runs: Runs) -> Report uses nothing {
+  first_seed = u64(setup.seed)
+  last_seed = first_seed + u64(runs - 1)
+  var panels = List<Panel>(), rows = List<List<Text>>()
+  for plan in setup.plans {
+    var samples = List.filled(columns.size, List<Int>())
+    for seed in first_seed..=last_seed {
+      var cuts = 0
+      last = season.run(setup, plan, seed, week => cuts += week.cuts)
+      for column, figure in figures(setup, last.vine, cuts) { samples[column].push(figure) }
+      if seed == first_seed { panels.push(Panel { title: plan.name, vine: last.vine }) }
+    }
+
+    rows.push(row(plan.name, samples.map(sample => summary(sample))))
+  }
+
+  note: Text = if runs > 1 {
+    "Mean (least-most) of seeds {first_seed} to {last_seed}\n"
+  } else {
+    ""
+  }
+
+  Report {
+    title: "Week {setup.weeks}, seed {first_seed}",
+    sketch: sketch.draw(setup.trellis, panels),
+    table: note + tabulate("plan", :left, rows),
+  }
+}
+
+fn summary(sample: [Int]) -> Text {
+  if sample is [only] { return "{only}" }
+  ordered = sample.sorted()
+  mean = F64(sample.sum()) / F64(sample.size)
+  "{mean.to_fixed(1)} ({ordered[0]}-{ordered[ordered.size - 1]})"
 }
 
 fn row(label: Str, take cells: List<Text>) -> List<Text> {
