@@ -11,6 +11,7 @@ import ./season
 data Options {
   seed: Natural?,   // use this seed, and not the file's
   weeks: Natural?,  // grow for this many weeks, and not the file's
+  svg: cli.File?,   // also draw a picture, in this file
   command: Command,
 }
 
@@ -35,7 +36,18 @@ const mistake_in_garden: u8 = 1
 const bad_request: u8 = 2
 const output_lost: u8 = 3
 
+fn refuse_to_overwrite(garden_file: Path, picture_file: Path) {
+  is_same = io.is_same_file(garden_file, picture_file) catch e {
+    fail Failure { exit_code: bad_request, message: "{e}" }
+  }
+
+  if is_same {
+    fail Failure { exit_code: bad_request, message: "--svg would overwrite the garden file" }
+  }
+}
+
 fn read_garden(file: cli.File, options: Options) -> Garden {
+  if options.svg is some(picture_file) { refuse_to_overwrite(file.path(), picture_file.path()) }
   text = io.read_text(file.path()) catch e {
     fail Failure { exit_code: bad_request, message: "{e}" }
   }
@@ -62,12 +74,20 @@ fn find_plan(setup: Garden, name: Str) -> Plan {
 }
 
 fn make_report(options: Options) -> Report {
+  wants_picture = options.svg is not none
   match options.command {
     :grow(file, grow) => {
       setup = read_garden(file, options)
-      report.diary(setup, find_plan(setup, grow.plan))
+      report.diary(setup, find_plan(setup, grow.plan), wants_picture)
     }
-    :compare(file, compare) => report.comparison(read_garden(file, options), compare.runs)
+    :compare(file, compare) =>
+      report.comparison(read_garden(file, options), compare.runs, wants_picture)
+  }
+}
+
+fn save_picture(path: Path, svg: Str) {
+  io.save_or_print(path, add => add(svg)) catch e {
+    fail Failure { exit_code: output_lost, message: "the picture wasn't saved: {e}" }
   }
 }
 
@@ -80,7 +100,8 @@ fn run(options: Options) {
     }
   }
 
-  io.with_stdout(add => add(made.printout())) catch e {
+  if options.svg is some(file) and made.svg is some(svg) { save_picture(file.path(), svg) }
+  io.with_stdout(add => add(made.printout)) catch e {
     fail Failure { exit_code: output_lost, message: "the output is incomplete: {e}" }
   }
 }

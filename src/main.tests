@@ -1,5 +1,5 @@
 // These tests run the real main on a simulated machine.
-import server/scenarios { CommandResult, run_command, write_file }
+import server/scenarios { CommandResult, read_file, run_command, write_file }
 
 const example: [u8] = embed "../examples/shankhapushpa.vine"
 
@@ -75,6 +75,24 @@ test "--runs sums up what each seed grows by itself" with scenarios {
   })
 }
 
+test "--svg draws each week or each plan, and changes nothing that's printed" with scenarios {
+  with_tool(() => {
+    (command, panels) = each(("grow", 4), ("compare", 2))
+    expect run_command("{command} pole --svg out.svg") == run_command("{command} pole")
+    expect read_file("out.svg") is some(svg) and svg.count("% cover") == panels
+  })
+}
+
+test "--svg never replaces the garden file, and says if it can't be saved" with scenarios {
+  with_tool(() => {
+    expect run_command("grow pole --svg ./pole")
+      == refusal(2, "--svg would overwrite the garden file")
+    expect read_file("pole") == pole
+    expect run_command("grow pole --svg nowhere/out.svg")
+      == refusal(3, "the picture wasn't saved: \"nowhere/out.svg\": no such file or folder")
+  })
+}
+
 test "--seed takes the place of the file's seed" with scenarios {
   with_tool(() => {
     write_file("pea", example)
@@ -115,6 +133,6 @@ test "a damaged file is refused or grown, and never crashes" (position: u16, new
   if new_byte is some(byte) { input[index] = byte } else { input.truncate(index) }
   setup = garden.parse(input.utf8_lossy()) catch _ { return }
   for plan in setup.plans {
-    _ = report.diary(Garden { ..setup, weeks: 6 }, plan) catch _ { continue }
+    _ = report.diary(Garden { ..setup, weeks: 6 }, plan, false) catch _ { continue }
   }
 }

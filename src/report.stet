@@ -2,15 +2,15 @@
 import unicode { Align }
 import ./counts
 import ./garden { Garden }
+import ./picture
 import ./pruning { Plan }
 import ./season
 import ./sketch
 import ./survey { Survey }
 import ./view { Panel }
 
-pub data Report { title: Text, sketch: Text, table: Text }
-
-pub fn Report.printout(self) -> Text { "{@title}\n\n{@sketch}\n{@table}" }
+// `svg` is there if a picture was asked for.
+pub data Report { printout: Text, svg: Text? }
 
 pub type Runs = Int where it >= 1
 
@@ -22,24 +22,27 @@ fn figures(setup: Garden, vine: Survey, cuts: Int) -> List<Int> {
   [counted.tips, counted.flowers, counted.shoots_beyond, counted.cover, cuts]
 }
 
-// One plan, week by week.
-pub fn diary(setup: Garden, plan: Plan) -> Report uses nothing {
-  var rows = List<List<Text>>()
+// One plan, week by week. The sketch is of the last week, and the picture of them all.
+pub fn diary(setup: Garden, plan: Plan, wants_picture: Bool) -> Report uses nothing {
+  var panels = List<Panel>(), rows = List<List<Text>>()
   last = season.run(setup, plan, u64(setup.seed), week => {
     rows.push(row("{week.number}", figures(setup, week.vine, week.cuts).map(figure => "{figure}")))
+    if wants_picture { panels.push(week_panel(week)) }
   })
 
-  panel = Panel { title: "week {last.number}", vine: last.vine }
+  title = "Plan {plan.name}, seed {setup.seed}"
+  drawing = sketch.draw(setup.trellis, [week_panel(last)])
   Report {
-    title: "Plan {plan.name}, seed {setup.seed}",
-    sketch: sketch.draw(setup.trellis, [panel]),
-    table: tabulate("week", :right, rows),
+    printout: "{title}\n\n{drawing}\n{tabulate("week", :right, rows)}",
+    svg: if wants_picture { picture.draw(title, setup.trellis, panels) } else { none },
   }
 }
 
+fn week_panel(week: season.Week) -> Panel { Panel { title: "week {week.number}", vine: week.vine } }
+
 // Every plan, at the end of the season. Each is grown from the same `runs` seeds, counting up from
 // the garden's, and drawn as it grew from the first.
-pub fn comparison(setup: Garden, runs: Runs) -> Report uses nothing {
+pub fn comparison(setup: Garden, runs: Runs, wants_picture: Bool) -> Report uses nothing {
   first_seed = u64(setup.seed)
   last_seed = first_seed + u64(runs - 1)
   var panels = List<Panel>(), rows = List<List<Text>>()
@@ -61,10 +64,11 @@ pub fn comparison(setup: Garden, runs: Runs) -> Report uses nothing {
     ""
   }
 
+  title = "Week {setup.weeks}, seed {first_seed}"
+  drawing = sketch.draw(setup.trellis, panels)
   Report {
-    title: "Week {setup.weeks}, seed {first_seed}",
-    sketch: sketch.draw(setup.trellis, panels),
-    table: note + tabulate("plan", :left, rows),
+    printout: "{title}\n\n{drawing}\n{note}{tabulate("plan", :left, rows)}",
+    svg: if wants_picture { picture.draw(title, setup.trellis, panels) } else { none },
   }
 }
 
