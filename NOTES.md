@@ -5,7 +5,7 @@
   the flowers, and the shoots that reach beyond the trellis. Should tips and flowers beyond it be
   counted apart too?
 - The spec sets no limit on a plant's size, so there is none. Rules that double the plant every week
-  will use all the memory there is within some 30 weeks. Should the command stop sooner?
+  take 6 GB by week 23, and soon all the memory there is. Should the command stop sooner?
 
 ## What must always hold
 1. Every part grows from last week's plant. None sees what another became this week.
@@ -14,3 +14,23 @@
 4. The same seed grows the same plant.
 5. Plans are compared fairly: a cut on one shoot doesn't change the luck of another.
 6. The counts are true of the plant that's drawn.
+
+## Other rules
+- A part has age 0 in the week that it appears. Rules read last week's plant, so they first see it at
+  age 0, and a cut in that same later week sees it at age 1.
+- A cut can still change another shoot through signals, which may change the chances that it tries.
+- `-> nothing` drops just that part, and what was above it moves down. Only a cut takes what's beyond.
+- An angle is from straight up, so turning one stem moves what's beyond it, but doesn't turn it.
+- The trellis's edges belong to it, to within a millionth of a centimeter. Below the root is beyond it.
+- A trim takes all that's beyond the crossing, even what has grown back onto the trellis.
+- All parts but stems are points, whatever size they're drawn. A branch with no stem and no tip isn't
+  a shoot.
+- `where` narrows the parts before `highest`, `lowest` or `oldest` picks among them. An exact tie goes
+  to the part that's written first. A step that finds nothing to cut does nothing.
+- `cuts` leaves out a cut that's beyond another of the same step. `compare` totals the season's cuts,
+  and its other counts are of the last week alone.
+- With `--runs`, the drawings are of the first seed.
+- A chance outside 0% to 100%, a negative length, a division by zero or a number too large to hold
+  stops the command, with no output but the message.
+- A formula may nest 200 deep.
+- The terminal's sketch leaves out leaves.
