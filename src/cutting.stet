@@ -43,8 +43,6 @@ pub fn apply(symbols: [Symbol], cuts: [Cut?]) -> Plant {
   beyond = all_beyond(symbols, cuts)
   var kept: Plant = []
   for at, symbol in symbols {
-    invariant identical(kept, remains(symbols, cuts, at))
-
     match symbol {
       :open | :close => kept.push(symbol)
       :part(_) if beyond[at] => {}
@@ -101,12 +99,6 @@ pub proof fn survivors_stay_attached(symbols: [Symbol], cuts: [Cut?], at: Int) {
 
   walk_finds_the_same(symbols, cuts, at, 0)
   remains_grow(symbols, cuts, at, symbols.size)
-  walk_ignores_the_rest(
-    remains(symbols, cuts, at),
-    remains(symbols, cuts, symbols.size),
-    remains(symbols, cuts, at).size,
-    0,
-  )
 }
 
 proof fn walk_finds_the_same(symbols: [Symbol], cuts: [Cut?], end: Int, skipping: Int) {

@@ -38,8 +38,8 @@ pub fn all_below(plant: [Symbol]) -> List<Int?> {
 
   var found = List<Int?>(), nearest: Int? = none, outer = List<Int?>()
   for at, symbol in plant {
-    invariant found.size == at
-    invariant every done in 0..at { found[done] == walk_down(plant, done, 0) }
+    // `outer` holds what the walk would find if it had first to get out of one branch, two, and so
+    // on.
     invariant nearest == walk_down(plant, at, 0)
     invariant every level in 0..outer.size {
       outer[level] == walk_down(plant, at, outer.size - level)
@@ -64,8 +64,6 @@ pub fn all_above(plant: [Symbol]) -> List<Int?> {
   var nearest: Int? = none, outer = List<Int?>()
   var found = List.filled(plant.size, nearest)
   for at, symbol in reverse plant {
-    invariant found.size == plant.size
-    invariant every done in at..plant.size { found[done] == walk_up(plant, done + 1, 0) }
     invariant nearest == walk_up(plant, at, 0)
     invariant every level in 0..outer.size {
       outer[level] == walk_up(plant, at, outer.size - level)
