@@ -1,5 +1,5 @@
 // Pruning plans: when to cut, and where.
-import random
+import random { Rng }
 import ./cutting { Cut }
 import ./formula { Condition, Fault, Scene }
 import ./plant { Kind, Plant }
@@ -24,10 +24,14 @@ pub fn Schedule.includes(self, week: Int) -> Bool {
   @first <= week <= @last and (week - @first) % @interval == 0
 }
 
-// `turn` counts the steps that were taken before this one in the same week.
-pub fn Step.carry_out(self, scene: Scene, turn: Int) -> Pruned uses nothing {
+// The dice for one week's cuts. Each part has its own, which move on only when a step rolls for
+// that part. If they went by a step's place in the plan, one more step would change every shoot's
+// luck.
+pub data Dice { rolled: Map<u64, Rng> = Map() }  // by the part's luck
+
+pub fn Step.carry_out(self, scene: Scene, edit dice: Dice) -> Pruned uses nothing {
   cuts = match @action {
-    :remove(selection) => selection.cuts(scene, turn) catch problem {
+    :remove(selection) => selection.cuts(scene, edit dice) catch problem {
       fail Fault { line: @line, problem }
     }
     :trim_to_trellis => trim(scene.survey, place => scene.trellis.exit(place.foot, place.end))
@@ -39,18 +43,12 @@ pub fn Step.carry_out(self, scene: Scene, turn: Int) -> Pruned uses nothing {
   Pruned { left: cutting.apply(symbols, cuts), cuts: cutting.count_needed(symbols, cuts) }
 }
 
-fn Selection.cuts(self, scene: Scene, turn: Int) -> List<Cut?> {
+fn Selection.cuts(self, scene: Scene, edit dice: Dice) -> List<Cut?> {
   var chosen = List<Int>()
   for at, symbol in scene.survey.symbols {
     :part(part) = symbol else continue
     if part.kind != @kind { continue }
-    if @condition is some(condition) {
-      // These dice are apart from those that the part grows by, and from each other step's.
-      var dice = random.stream(~part.luck, scene.week)
-      dice = random.stream(dice.next(), turn)
-      if not condition.holds(scene, at, edit dice) { continue }
-    }
-
+    if @condition is some(condition) and not dice.test(condition, scene, at) { continue }
     chosen.push(at)
   }
 
@@ -62,6 +60,29 @@ fn Selection.cuts(self, scene: Scene, turn: Int) -> List<Cut?> {
   var cuts: List<Cut?> = List.filled(scene.survey.symbols.size, none)
   for at in chosen { cuts[at] = :whole }
   cuts
+}
+
+// Whether the condition holds for the part at `at`.
+fn Dice.test(edit self, condition: Condition, scene: Scene, at: Int) -> Bool {
+  luck = scene.survey.part(at).luck
+  before = @rolled.get(luck) else first_dice(luck, scene.week)
+  var own = copy before
+  holds = condition.holds(scene, at, edit own)
+
+  // Most conditions roll nothing, and then there's nothing to keep.
+  if next_roll(own) != next_roll(before) { @rolled[luck] = own }
+  holds
+}
+
+fn next_roll(dice: Rng) -> u64 {
+  var ahead = copy dice
+  ahead.next()
+}
+
+// These are apart from the dice that the part grows by.
+fn first_dice(luck: u64, week: Int) -> Rng {
+  var source = random.stream(~luck, week)
+  random.new(source.next())
 }
 
 // The part with the smallest key is cut first.

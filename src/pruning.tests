@@ -4,7 +4,9 @@ import ./trellis { Trellis }
 fn prune(take symbols: Plant, action: Action) -> Pruned {
   vine = Survey(symbols)
   step = Step { line: 1, schedule: Schedule { first: 1, last: 1 }, action }
-  step.carry_out(Scene { survey: vine, trellis: Trellis { width: 30.0, height: 20.0 }, week: 1 }, 0)
+  scene = Scene { survey: vine, trellis: Trellis { width: 30.0, height: 20.0 }, week: 1 }
+  var dice = Dice {}
+  step.carry_out(scene, edit dice)
 }
 
 fn outcome(letters: Str, action: Action) -> Text {

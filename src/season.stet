@@ -4,7 +4,7 @@ import ./formula { Fault, Problem, Scene }
 import ./garden { Garden }
 import ./growth
 import ./plant { Part, Plant }
-import ./pruning { Plan }
+import ./pruning { Dice, Plan }
 import ./survey { Survey, TooLong }
 
 // The vine at the end of a week, after it has grown and been cut. Week 0 is the starting plant.
@@ -54,9 +54,10 @@ fn sow(setup: Garden, seed: u64) -> Week {
 fn Week.next(self, setup: Garden, plan: Plan) -> Week {
   number = @number + 1
   grown = setup.rules.grow(Scene { ..@scene(setup), week: number })
-  var week = Week { number, vine: Survey(grown), cuts: 0 }
-  for turn, step in plan.steps.filter(each => each.schedule.includes(number)) {
-    pruned = step.carry_out(week.scene(setup), turn)
+  var week = Week { number, vine: Survey(grown), cuts: 0 }, dice = Dice {}
+  for step in plan.steps {
+    if not step.schedule.includes(number) { continue }
+    pruned = step.carry_out(week.scene(setup), edit dice)
     week.cuts += pruned.cuts
     week.vine = Survey(pruned.left)
   }
