@@ -1,3 +1,4 @@
+import ./plant { Part, Symbol }
 import ./samples { spelled, spelling }
 import ./trellis { Trellis }
 
@@ -31,6 +32,27 @@ test "parts are chosen by kind, condition and rank" {
   expect outcome(vine, :remove(Selection { kind: :flower })) == "S[T]S[T]ST by 0"
 }
 
+test "the oldest parts go first, wherever they are" {
+  var vine: Plant = []
+  for age in [2, 7, 0, 5] {
+    vine.append([:open, :part(Part { kind: :bud, age }), :close])
+  }
+
+  left = prune(vine, :remove(Selection { kind: :bud, only: (:oldest, 2) })).left
+  expect left.filter_map(symbol => if symbol is :part(bud) { some(bud.age) } else { none })
+    == [2, 0]
+}
+
+fn stem(length: F64, angle: F64) -> Symbol { :part(Part { kind: :stem, length, angle }) }
+
+test "a stem is as high as its upper end" {
+  // The first branch runs from 0 up to 18, and the last from 10 down to 4.
+  vine: Plant = [:open, stem(18.0, 0.0), :close, stem(10.0, 0.0), :open, stem(6.0, 180.0), :close]
+  stems = Selection { kind: :stem }
+  expect spelling(prune(vine, :remove(Selection { ..stems, only: (:highest, 1) })).left) == "[]S[S]"
+  expect spelling(prune(vine, :remove(Selection { ..stems, only: (:lowest, 1) })).left) == "[S]S[]"
+}
+
 test "a tie goes to the part that branches off first" {
   expect outcome("S[T]ST", :remove(Selection { kind: :tip, only: (:oldest, 1) })) == "S[]ST by 1"
 }
@@ -45,4 +67,24 @@ test "a trim cuts through a stem where it crosses the edge" {
 test "a trim to a height leaves the sides alone" {
   expect outcome("S[SSST]S[F]ST", :trim_to_height(12.0)) == "S[SSST]S[] by 1"
   expect outcome("ST", :trim_to_height(0.0)) == " by 1"
+}
+
+test "a trim to a height leaves a stub that reaches just that high" {
+  (angle, stub_length) = each((0.0, 3.0), (60.0, 6.0), (-60.0, 6.0))
+  pruned = prune([stem(10.0, 0.0), stem(40.0, angle)], :trim_to_height(13.0))
+  expect pruned.left is [_, :part(stub)] and (stub.length - stub_length).abs() < 1.0e-9
+  expect prune(pruned.left, :trim_to_height(13.0)).cuts == 0
+}
+
+test "a trim takes what has grown back past the edge" {
+  arch: Plant = [stem(30.0, 0.0), stem(25.0, 180.0), :part(Part { kind: :tip })]
+  expect prune(arch, each(Action.trim_to_trellis, :trim_to_height(20.0))).left == [stem(20.0, 0.0)]
+}
+
+test "a step that can't be worked out is reported with its line" {
+  broken = Condition.compare(:chain(:week, [(:over, :constant(0.0))]), :less, :week)
+  expect outcome("ST", :remove(Selection { kind: :tip, condition: broken })) fails Fault {
+    line: 1,
+    problem: :divided_by_zero,
+  }
 }

@@ -9,6 +9,21 @@ test "the edges belong to the trellis" {
   expect not square.holds(each(at(-51, 5), at(51, 5), at(0, 101), at(0, -1)))
 }
 
+test "a point is on the trellis to within a millionth of a centimeter" {
+  (past, is_on) = each((0.000_000_9, true), (0.000_001_1, false))
+  (x, y) = each((50.0 + past, 5.0), (-50.0 - past, 5.0), (0.0, 100.0 + past), (0.0, -past))
+  expect square.holds(Point { x, y }) == is_on
+}
+
+test "a stem is cut where it rises above a level" {
+  expect exit_above(20.0, at(0, 10), at(30, 50)) == 0.25
+  expect exit_above(20.0, at(0, -40), at(0, 40)) == 0.75
+  expect exit_above(20.0, at(0, 10), at(99, 20)) is none
+  expect exit_above(20.0, at(0, 10), at(0, -50)) is none
+  expect exit_above(20.0, at(0, 20), at(0, 30)) == 0.0
+  expect exit_above(20.0, at(0, 30), at(0, 10)) == 0.0
+}
+
 test "a stem leaves by the first edge that it meets" {
   expect square.exit(at(0, 0), at(50, 100)) is none
   expect square.exit(at(0, 90), at(0, 130)) == 0.25
