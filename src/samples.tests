@@ -1,4 +1,5 @@
 // Plants for tests, written with one letter for each part, as in "S[B]ST".
+import random { Rng }
 import ./plant { Kind, Part, Plant, Symbol }
 
 // Stems are 10 cm long. The main shoot points up, and each side branch turns 90 degrees clockwise.
@@ -32,4 +33,26 @@ pub fn spelling(symbols: [Symbol]) -> Text {
   }
 
   letters
+}
+
+// A plant of up to 30 parts of every kind, which point every way.
+pub fn tangle(edit dice: Rng) -> Plant {
+  var symbols: Plant = [], depth = 0
+  for _ in 0..dice.below(31) {
+    if dice.chance(0.3) {
+      depth += 1
+      symbols.push(:open)
+    }
+
+    kind = if dice.chance(0.5) { Kind.stem } else { Kind.all[dice.below(Kind.all.size)] }
+    length = if kind is :stem { 20.0 * dice.float() } else { 0.0 }
+    symbols.push(:part(Part { kind, length, angle: F64(dice.between(-130, 130)) }))
+    while depth > 0 and dice.chance(0.3) {
+      depth -= 1
+      symbols.push(:close)
+    }
+  }
+
+  symbols.grow_by(depth, :close)
+  symbols
 }

@@ -20,6 +20,23 @@ test "each part is drawn in its place, beyond the trellis too" {
     """
 }
 
+test "a stem's stroke leans as it does, on either side" {
+  var symbols: plant.Plant = []
+  for (angle, kind) in [(-45.0, Kind.bud), (45.0, :tip), (-135.0, :flower), (135.0, :leaf)] {
+    stem = Part { kind: :stem, length: 14.0, angle }
+    symbols.append([:open, :part(stem), :part(Part { kind }), :close])
+  }
+
+  // Each stem ends about 10 cm across and 10 cm up or down, which is four columns and two rows.
+  expect draw(low, [Panel { title: "a", vine: Survey(symbols) }]).lines()[3..8] == [
+    `:                   o       ^                   :`,
+    `:                    \\   //                    :`,
+    `:....................../\\......................:`,
+    `                     //   \\`,
+    `                    *       \`,
+  ]
+}
+
 test "sketches stand two abreast, to one scale" {
   lines = draw(low, [panel("a", "ST"), panel("b", "SSST"), panel("c", "")]).lines()
   expect lines[0].words().list() == ["a", "b"] and lines[9] == "c"
