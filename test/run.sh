@@ -27,6 +27,16 @@ expect_exit 0 "$PROGRAM" grow "$example" --plan pinch-twice
 diff first out
 expect_text out 'shoots beyond'
 
+# It grows the same plant in a later version too. This is the table in README.md.
+expect_exit 0 "$PROGRAM" compare "$example" --runs 100
+tail -n 4 out > table
+diff - table <<'END'
+unpruned         1.0 (1-1)    4.8 (1-9)      1.0 (1-1)  12.3 (10-15)  0.0 (0-0)
+pinch-once       3.0 (3-3)  11.2 (4-19)      2.3 (1-3)  31.6 (23-40)  1.0 (1-1)
+pinch-twice     7.5 (4-10)   8.2 (3-17)      3.0 (1-5)  39.2 (18-53)  4.0 (3-4)
+pinch-and-trim   4.1 (1-7)  11.5 (6-18)      0.0 (0-0)  39.1 (24-51)  6.1 (4-8)
+END
+
 expect_exit 2 "$PROGRAM" grow missing
 expect_text err 'no such file or folder'
 
