@@ -121,6 +121,20 @@ fn some_step(edit dice: Rng) -> Step {
   Step { first, last, interval: dice.between(1, 3), action }
 }
 
+// Rules that are wholly random seldom grow much, so these follow them.
+fn vigorous_rules(edit dice: Rng) -> List<Rule> {
+  node: List<Piece> = [
+    :fresh(:stem, some_settings(edit dice)),
+    :branch([:fresh(:bud, some_settings(edit dice))]),
+  ]
+
+  tip: List<Piece> = [:fresh(:tip, some_settings(edit dice))]
+  [
+    Rule { kind: :tip, checks: [], is_lucky: true, pieces: node + tip },
+    Rule { kind: :bud, checks: [], is_lucky: true, pieces: node + tip },
+  ]
+}
+
 pub fn Recipe.new(seed: u64) -> Recipe {
   var dice = random.new(seed), may_keep = false
   Recipe {
@@ -128,7 +142,7 @@ pub fn Recipe.new(seed: u64) -> Recipe {
     height: pick([10, 20, 35], edit dice),
     sap: some_sum(edit dice),
     start: some_pieces(dice.between(3, 8), edit may_keep, edit dice),
-    rules: List.filled_by(dice.between(1, 6), _ => some_rule(edit dice)),
+    rules: List.filled_by(dice.below(6), _ => some_rule(edit dice)) + vigorous_rules(edit dice),
     steps: List.filled_by(dice.below(5), _ => some_step(edit dice)),
   }
 }
