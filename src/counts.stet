@@ -1,4 +1,5 @@
 // What the gardener counts on a vine.
+import ./brackets { depth }
 import ./plant { Kind, Symbol }
 import ./survey { Survey }
 import ./trellis { Trellis, grid_size }
@@ -26,8 +27,13 @@ fn count_kind(symbols: [Symbol], kind: Kind) -> Int {
 // A shoot is the main stem or one side branch, apart from the branches that it bears. It counts
 // once if any of its stems or its tip is beyond the trellis, so a leaf or a flower alone isn't one.
 fn count_shoots_beyond(vine: Survey, frame: Trellis) -> Int {
+  claim never panics
+
+  proof brackets.never_closes_early(vine.symbols)
   var total = 0, is_counted = false, outer = List<Bool>()
   for at, symbol in vine.symbols {
+    invariant depth(vine.symbols[..at]) == outer.size
+
     match symbol {
       :open => outer.push(replace(edit is_counted, false))
       :close => is_counted = outer.pop() else panic("a plant's brackets are balanced")

@@ -1,4 +1,5 @@
 // What a cut does to a plant. Where to cut is decided elsewhere.
+import ./brackets { depth, is_balanced }
 import ./neighbors { walk_down }
 import ./plant { Part, Plant, Symbol }
 
@@ -38,7 +39,9 @@ spec fn remains(symbols: [Symbol], cuts: [Cut?], end: Int) -> [Symbol] {
 // Makes all the cuts at once. `cuts` has an entry for each symbol.
 pub fn apply(symbols: [Symbol], cuts: [Cut?]) -> Plant {
   require cuts.size == symbols.size
+  proved require is_balanced(symbols)
   claim identical(result, remains(symbols, cuts, symbols.size))
+  claim is_balanced(result) by { brackets_stay(symbols, cuts, symbols.size) }
 
   beyond = all_beyond(symbols, cuts)
   var kept: Plant = []
@@ -59,6 +62,8 @@ pub fn apply(symbols: [Symbol], cuts: [Cut?]) -> Plant {
 
 // How many times the gardener has to cut. A cut that's beyond another needn't be made.
 pub fn count_needed(symbols: [Symbol], cuts: [Cut?]) -> Int {
+  proved require is_balanced(symbols)
+
   var needed = 0
   for at, is_gone in all_beyond(symbols, cuts) {
     if cuts[at] is not none and not is_gone { needed += 1 }
@@ -69,6 +74,7 @@ pub fn count_needed(symbols: [Symbol], cuts: [Cut?]) -> Int {
 
 fn all_beyond(symbols: [Symbol], cuts: [Cut?]) -> List<Bool> {
   require cuts.size == symbols.size
+  proved require is_balanced(symbols)
   claim result.size == symbols.size
   claim every at in 0..symbols.size { result[at] == is_beyond(symbols, cuts, at) }
 
@@ -81,6 +87,13 @@ fn all_beyond(symbols: [Symbol], cuts: [Cut?]) -> List<Bool> {
   }
 
   beyond
+}
+
+proof fn brackets_stay(symbols: [Symbol], cuts: [Cut?], end: Int) {
+  require cuts.size == symbols.size, 0 <= end <= symbols.size
+  claim depth(remains(symbols, cuts, end)) == depth(symbols[..end])
+
+  if end > 0 { brackets_stay(symbols, cuts, end - 1) }
 }
 
 // No cut leaves a part hanging in the air, or grafts it onto another: each part that's left has the

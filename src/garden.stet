@@ -1,7 +1,7 @@
 // A garden file: the trellis, the rules that the vine grows by, and the pruning plans. README.md
 // describes the language.
 import scan
-import ./growth { Field, Piece, Rule, Rules, Settings, Signal }
+import ./growth { Field, Piece, Replacement, Rule, Rules, Settings, Signal }
 import ./plant { Kind }
 import ./pruning { Action, Plan, Rank, Schedule, Selection, Step }
 import ./reader { Reader }
@@ -21,7 +21,7 @@ pub data Garden {
   plans: List<Plan>,  // The first is always `unpruned`.
 }
 
-pub data Start { line: Int, pieces: List<Piece> }
+pub data Start { line: Int, replacement: Replacement }
 
 // What has been read so far.
 type Draft {
@@ -96,7 +96,7 @@ fn Draft.statement(edit self) {
     @values[slot] = 0.0
     @rules.signals.push(Signal { line, slot, level: @reader.number() })
   } else if @reader.eat("start") {
-    @start = Start { line, pieces: @pieces(none) }
+    @start = Start { line, replacement: @replacement(none) }
   } else if @reader.eat("rule") {
     @rules.rules.push(@rule(line))
   } else if @reader.eat("plan") {
@@ -144,18 +144,20 @@ fn Draft.declaration(edit self) -> Int {
 }
 
 fn Draft.rule(edit self, line: Int) -> Rule {
-  var rule = Rule { line, kind: @reader.kind(), pieces: [] }
+  var rule = Rule { line, kind: @reader.kind(), replacement: Replacement([]) }
   if @reader.eat("when") { rule.condition = @reader.condition() }
   if @reader.eat("chance") { rule.chance = @reader.number() }
   @reader.demand("->")
-  if not @reader.eat("nothing") { rule.pieces = @pieces(rule.kind) }
+  if not @reader.eat("nothing") { rule.replacement = @replacement(rule.kind) }
   rule
 }
 
 // `subject` is the kind of part that's being rewritten, or none for the starting plant.
-fn Draft.pieces(edit self, subject: Kind?) -> List<Piece> {
+fn Draft.replacement(edit self, subject: Kind?) -> Replacement {
   var pieces = List<Piece>(), depth = 0
   loop {
+    invariant depth >= 0 and growth.piece_depth(pieces) == depth
+
     at = @reader.here()
     if @reader.eat("[") {
       depth += 1
@@ -172,7 +174,7 @@ fn Draft.pieces(edit self, subject: Kind?) -> List<Piece> {
     } else if depth > 0 {
       fail @reader.expected("a part or `]`")
     } else {
-      return pieces
+      return Replacement(pieces)
     }
   }
 }

@@ -19,7 +19,7 @@ test "statements may come in any order, and run over several lines" {
   expect (read.weeks, read.seed) == (3, 0)
   expect read.values == [0.0, -1.0]
   expect read.rules.signals == [Signal { line: 3, slot: 0, level: :value([:above], 1) }]
-  expect read.rules.rules[0].pieces == [:open, :fresh(:leaf, []), :close, :same([])]
+  expect read.rules.rules[0].replacement.pieces == [:open, :fresh(:leaf, []), :close, :same([])]
 }
 
 test "a file needs a trellis, a number of weeks and a start" {

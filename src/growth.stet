@@ -1,5 +1,6 @@
 // Rewrites a plant by the gardener's rules.
 import random { Rng }
+import ./brackets { depth, is_balanced }
 import ./formula { Condition, Fault, Number, Problem, Scene }
 import ./plant { Kind, Part, Plant, Symbol }
 
@@ -13,12 +14,33 @@ pub type Piece =
   | open
   | close
 
+// The same as `brackets.depth`, for pieces.
+pub spec fn piece_depth(pieces: [Piece]) -> Int? {
+  last = pieces.last() else return 0
+  before = try piece_depth(pieces[..pieces.size - 1])
+  match last {
+    :same(_) | :fresh(_, _) => before
+    :open => before + 1
+    :close => if before == 0 { none } else { before - 1 }
+  }
+}
+
+// What takes a part's place. It closes each branch that it opens, and no other.
+pub type Replacement { pub readonly pieces: List<Piece> }
+  claim piece_depth(@pieces) == 0
+
+pub fn Replacement.new(take pieces: List<Piece>) -> Replacement {
+  proved require piece_depth(pieces) == 0
+
+  Replacement { pieces }
+}
+
 pub data Rule {
   line: Int,
   kind: Kind,
   condition: Condition? = none,
   chance: Number? = none,
-  pieces: List<Piece>,
+  replacement: Replacement,
 }
 
 pub data Signal { line: Int, slot: Int, level: Number }
@@ -34,12 +56,27 @@ pub fn Rules.grow(self, last_week: Scene) -> Plant uses nothing {
     )
   }
 
+  claim if succeeds { is_balanced(result) }
+
+  proof brackets.never_closes_early(last_week.survey.symbols)
   var next: Plant = []
-  for at in 0..last_week.survey.symbols.size { next.append(@successor(last_week, at)) }
+  for at in 0..last_week.survey.symbols.size {
+    invariant depth(next) == depth(last_week.survey.symbols[..at])
+
+    grown = @successor(last_week, at)
+    proof brackets.depths_add(next, grown)
+    next.append(grown)
+  }
+
   next
 }
 
 fn Rules.successor(self, scene: Scene, at: Int) -> Plant {
+  claim if succeeds {
+    symbol = scene.survey.symbols[at]
+    if symbol is :part(_) { is_balanced(result) } else { identical(result, [symbol]) }
+  }
+
   :part(part) = scene.survey.symbols[at] else return [scene.survey.symbols[at]]
 
   // Each part rolls its own dice. With one generator for the whole plant, a cut would change the
@@ -74,20 +111,29 @@ fn Rule.apply(self, older: Part, scene: Scene, at: Int, edit dice: Rng) -> Plant
     if dice.float() >= chance { return none }
   }
 
-  sprout(@pieces, older, scene, at, edit dice)
+  @replacement.sprout(older, scene, at, edit dice)
 }
 
-// Makes the parts that `pieces` describe. New ones inherit the parent's angle and values.
-pub fn sprout(pieces: [Piece], parent: Part, scene: Scene, at: Int, edit dice: Rng) -> Plant {
-  pieces.map(piece => match piece {
-    :open => Symbol.open
-    :close => Symbol.close
-    :same(settings) => Symbol.part(adjusted(parent, settings, scene, at, edit dice))
-    :fresh(kind, settings) => {
-      child = Part { kind, angle: parent.angle, values: parent.values, luck: dice.next() }
-      Symbol.part(adjusted(child, settings, scene, at, edit dice))
-    }
-  })
+// Makes the parts that the pieces describe. New ones inherit the parent's angle and values.
+pub fn Replacement.sprout(self, parent: Part, scene: Scene, at: Int, edit dice: Rng) -> Plant {
+  claim if succeeds { is_balanced(result) }
+
+  var symbols: Plant = []
+  for done, piece in @pieces {
+    invariant depth(symbols) == piece_depth(@pieces[..done])
+
+    symbols.push(match piece {
+      :open => :open
+      :close => :close
+      :same(settings) => :part(adjusted(parent, settings, scene, at, edit dice))
+      :fresh(kind, settings) => {
+        child = Part { kind, angle: parent.angle, values: parent.values, luck: dice.next() }
+        :part(adjusted(child, settings, scene, at, edit dice))
+      }
+    })
+  }
+
+  symbols
 }
 
 fn adjusted(take part: Part, settings: Settings, scene: Scene, at: Int, edit dice: Rng) -> Part {

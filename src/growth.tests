@@ -11,7 +11,7 @@ fn next_week(rules: List<Rule>, letters: Str) -> Plant {
   })
 }
 
-const blooms = Rule { line: 4, kind: :bud, pieces: [:fresh(:flower, [])] }
+const blooms = Rule { line: 4, kind: :bud, replacement: Replacement([:fresh(:flower, [])]) }
 
 test "a change travels one part a week, in either direction" {
   upward = Rule { ..blooms, condition: :is_kind([:below], :flower) }
@@ -20,14 +20,19 @@ test "a change travels one part a week, in either direction" {
 }
 
 test "what a rule makes isn't rewritten in the same week" {
-  branches = Rule { line: 1, kind: :tip, pieces: [:open, :fresh(:bud, []), :close, :same([])] }
+  branches = Rule {
+    line: 1,
+    kind: :tip,
+    replacement: Replacement([:open, :fresh(:bud, []), :close, :same([])]),
+  }
+
   grown = next_week([branches, blooms], "BT")
   expect spelling(grown) == "F[B]T"
   expect grown[2] is :part(Part { age: 0, .. }) and grown[4] is :part(Part { age: 1, .. })
 }
 
 test "the first rule that fires is used, and a missed chance falls to the next" {
-  falls = Rule { line: 5, kind: :bud, pieces: [] }
+  falls = Rule { line: 5, kind: :bud, replacement: Replacement([]) }
   expect spelling(next_week([Rule { ..blooms, chance: :constant(1.0) }, falls], "SB")) == "SF"
   expect spelling(next_week([Rule { ..blooms, chance: :constant(0.0) }, falls], "SB")) == "S"
 }
@@ -44,7 +49,7 @@ test "an impossible chance or length is reported with its line" {
   }
 
   expect next_week(
-    [Rule { ..blooms, pieces: [:fresh(:stem, [(:length, :constant(-1.0))])] }],
+    [Rule { ..blooms, replacement: Replacement([:fresh(:stem, [(:length, :constant(-1.0))])]) }],
     "B",
   ) fails Fault { line: 4, problem: :negative_length }
 }

@@ -1,5 +1,6 @@
 // Finds each part's neighbors along its stem. The spec functions say what a neighbor is, by walking
 // from one part. The code finds them for the whole plant in one pass.
+import ./brackets { depth, is_balanced }
 import ./plant { Symbol }
 
 // The first part that's met on the way to the root from just before `at`. The walk passes over side
@@ -33,18 +34,23 @@ pub spec fn walk_up(plant: [Symbol], at: Int, skipping: Int) -> Int? {
 
 // For each symbol, the position of the part below it.
 pub fn all_below(plant: [Symbol]) -> List<Int?> {
+  proved require is_balanced(plant)
+  claim never panics
   claim result.size == plant.size
   claim every at in 0..plant.size { result[at] == walk_down(plant, at, 0) }
 
+  proof brackets.never_closes_early(plant)
   var found = List<Int?>(), nearest: Int? = none, outer = List<Int?>()
   for at, symbol in plant {
     // `outer` holds what the walk would find if it had first to get out of one branch, two, and so
     // on.
+    invariant depth(plant[..at]) == outer.size
     invariant nearest == walk_down(plant, at, 0)
     invariant every level in 0..outer.size {
       outer[level] == walk_down(plant, at, outer.size - level)
     }
 
+    prove depth(plant[..at + 1]) is not none
     found.push(nearest)
     match symbol {
       :part(_) => nearest = at
@@ -58,12 +64,16 @@ pub fn all_below(plant: [Symbol]) -> List<Int?> {
 
 // For each symbol, the position of the part above it.
 pub fn all_above(plant: [Symbol]) -> List<Int?> {
+  proved require is_balanced(plant)
+  claim never panics
   claim result.size == plant.size
   claim every at in 0..plant.size { result[at] == walk_up(plant, at + 1, 0) }
 
+  proof brackets.never_closes_early(plant)
   var nearest: Int? = none, outer = List<Int?>()
   var found = List.filled(plant.size, nearest)
   for at, symbol in reverse plant {
+    invariant depth(plant[..at]) == outer.size
     invariant nearest == walk_up(plant, at, 0)
     invariant every level in 0..outer.size {
       outer[level] == walk_up(plant, at, outer.size - level)

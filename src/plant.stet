@@ -1,5 +1,6 @@
 // A plant is a bracketed string, as in any L-system. Parts follow each other from the root upward,
 // and a side branch stands in brackets after the part that bears it.
+import ./brackets { depth }
 
 pub table Kind | title: Str {
   tip          | "Tip"
@@ -28,9 +29,12 @@ pub fn without_empty_branches(take symbols: Plant) -> Plant {
     result.filter(symbol => symbol is :part(_)),
     (old symbols).filter(symbol => symbol is :part(_)),
   )
+  claim depth(result) == depth(old symbols)
 
   var kept: Plant = []
-  for symbol in take symbols {
+  for at, symbol in take symbols {
+    invariant depth(kept) == depth((old symbols)[..at])
+
     if symbol is :close and kept.last() is some(:open) { _ = kept.pop() } else { kept.push(symbol) }
   }
 

@@ -1,5 +1,6 @@
 // Pruning plans: when to cut, and where.
 import random { Rng }
+import ./brackets { is_balanced }
 import ./cutting { Cut }
 import ./formula { Condition, Fault, Scene }
 import ./plant { Kind, Plant }
@@ -30,6 +31,8 @@ pub fn Schedule.includes(self, week: Int) -> Bool {
 pub data Dice { rolled: Map<u64, Rng> = Map() }  // by the part's luck
 
 pub fn Step.carry_out(self, scene: Scene, edit dice: Dice) -> Pruned uses nothing {
+  claim if succeeds { is_balanced(result.left) }
+
   cuts = match @action {
     :remove(selection) => selection.cuts(scene, edit dice) catch problem {
       fail Fault { line: @line, problem }

@@ -2,7 +2,6 @@
 import random
 import ./formula { Fault, Problem, Scene }
 import ./garden { Garden }
-import ./growth
 import ./plant { Part, Plant }
 import ./pruning { Dice, Plan }
 import ./survey { Survey, TooLong }
@@ -44,7 +43,7 @@ fn sow(setup: Garden, seed: u64) -> Week {
   bud = Part { kind: :bud, values: setup.values }
   pot = Week { number: 0, vine: Survey([:part(bud)]), cuts: 0 }
   var dice = random.new(seed)
-  seedling = growth.sprout(setup.start.pieces, bud, pot.scene(setup), 0, edit dice) catch problem {
+  seedling = setup.start.replacement.sprout(bud, pot.scene(setup), 0, edit dice) catch problem {
     fail Fault { line: setup.start.line, problem }
   }
 

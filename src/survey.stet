@@ -1,5 +1,6 @@
 // A plant as it stands, with each part's neighbors and place worked out. Rules, cuts, counts and
 // drawings all read a Survey, and none of them can change it.
+import ./brackets { is_balanced }
 import ./neighbors
 import ./plant { Part, Plant }
 import ./trellis { Point, Trellis }
@@ -22,7 +23,10 @@ pub type Survey {
   pub readonly above: List<Int?>,
   pub readonly places: List<Place>,
 }
-  claim @below.size == @symbols.size and @above.size == @symbols.size
+  claim is_balanced(@symbols)
+  claim @below.size == @symbols.size
+    and @above.size == @symbols.size
+    and @places.size == @symbols.size
   claim every at in 0..@symbols.size { @below[at] == neighbors.walk_down(@symbols, at, 0) }
   claim every at in 0..@symbols.size { @above[at] == neighbors.walk_up(@symbols, at + 1, 0) }
 
@@ -30,6 +34,8 @@ pub type Survey {
 pub data TooLong {}
 
 pub fn Survey.new(take grown: Plant) -> Survey {
+  proved require is_balanced(grown)
+
   symbols = plant.without_empty_branches(grown)
   below = neighbors.all_below(symbols)
   above = neighbors.all_above(symbols)
