@@ -112,6 +112,8 @@ pub proof fn survivors_stay_attached(symbols: [Symbol], cuts: [Cut?], at: Int) {
 
   walk_finds_the_same(symbols, cuts, at, 0)
   remains_grow(symbols, cuts, at, symbols.size)
+  spec before = remains(symbols, cuts, at)
+  neighbors.walk_ignores_the_rest(before, remains(symbols, cuts, symbols.size), before.size, 0)
 }
 
 proof fn walk_finds_the_same(symbols: [Symbol], cuts: [Cut?], end: Int, skipping: Int) {
@@ -134,22 +136,13 @@ proof fn walk_finds_the_same(symbols: [Symbol], cuts: [Cut?], end: Int, skipping
 
     before = remains(symbols, cuts, end - 1)
     walk_finds_the_same(symbols, cuts, end - 1, next)
-    walk_ignores_the_rest(before, left, before.size, next)
+    neighbors.walk_ignores_the_rest(before, left, before.size, next)
   }
-}
-
-spec fn is_prefix(start: [Symbol], whole: [Symbol]) -> Bool {
-  start.size <= whole.size and every at in 0..start.size { identical(start[at], whole[at]) }
 }
 
 proof fn remains_grow(symbols: [Symbol], cuts: [Cut?], from: Int, to: Int) {
   require 0 <= from <= to
-  claim is_prefix(remains(symbols, cuts, from), remains(symbols, cuts, to))
+  claim remains(symbols, cuts, from).is_prefix_of(remains(symbols, cuts, to))
 
   if from < to { remains_grow(symbols, cuts, from, to - 1) }
-}
-
-proof fn walk_ignores_the_rest(start: [Symbol], whole: [Symbol], at: Int, skipping: Int) {
-  require is_prefix(start, whole), at <= start.size
-  claim walk_down(whole, at, skipping) == walk_down(start, at, skipping)
 }

@@ -1,4 +1,5 @@
 import ./samples { spelled, spelling }
+import ./tidying
 
 // `marks` has an x below each part to take off, and a / below each stem to cut down to 4 cm.
 fn cut(letters: Str, marks: Str) -> Plant {
@@ -8,7 +9,7 @@ fn cut(letters: Str, marks: Str) -> Plant {
     else => none
   })
 
-  plant.without_empty_branches(apply(spelled(letters), cuts))
+  tidying.without_empty_branches(apply(spelled(letters), cuts))
 }
 
 test "a cut on the main stem takes the branches above it, and leaves those below" {

@@ -19,6 +19,11 @@ pub spec fn walk_down(plant: [Symbol], at: Int, skipping: Int) -> Int? {
   }
 }
 
+pub proof fn walk_ignores_the_rest(start: [Symbol], whole: [Symbol], at: Int, skipping: Int) {
+  require start.is_prefix_of(whole), at <= start.size
+  claim walk_down(whole, at, skipping) == walk_down(start, at, skipping)
+}
+
 // The first part that's met on the way up from `at`. This walk passes over side branches too, and
 // ends where its own branch does.
 pub spec fn walk_up(plant: [Symbol], at: Int, skipping: Int) -> Int? {

@@ -1,6 +1,5 @@
 // A plant is a bracketed string, as in any L-system. Parts follow each other from the root upward,
 // and a side branch stands in brackets after the part that bears it.
-import ./brackets { depth }
 
 pub table Kind | title: Str {
   tip          | "Tip"
@@ -22,21 +21,3 @@ pub data Part {
 pub type Symbol = part(Part) | open | close
 
 pub type Plant = List<Symbol>
-
-// Drops the brackets that no longer hold a part, as after a flower falls or a branch is cut off.
-pub fn without_empty_branches(take symbols: Plant) -> Plant {
-  claim identical(
-    result.filter(symbol => symbol is :part(_)),
-    (old symbols).filter(symbol => symbol is :part(_)),
-  )
-  claim depth(result) == depth(old symbols)
-
-  var kept: Plant = []
-  for at, symbol in take symbols {
-    invariant depth(kept) == depth((old symbols)[..at])
-
-    if symbol is :close and kept.last() is some(:open) { _ = kept.pop() } else { kept.push(symbol) }
-  }
-
-  kept
-}

@@ -3,6 +3,7 @@
 import ./brackets { is_balanced }
 import ./neighbors
 import ./plant { Part, Plant }
+import ./tidying { tidied }
 import ./trellis { Point, Trellis }
 
 pub data Place {
@@ -35,8 +36,11 @@ pub data TooLong {}
 
 pub fn Survey.new(take grown: Plant) -> Survey {
   proved require is_balanced(grown)
+  claim if succeeds {
+    identical(result.symbols, tidied(old grown, (old grown).size))
+  }
 
-  symbols = plant.without_empty_branches(grown)
+  symbols = tidying.without_empty_branches(grown)
   below = neighbors.all_below(symbols)
   above = neighbors.all_above(symbols)
   places = lay_out(symbols, below)
