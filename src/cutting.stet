@@ -2,6 +2,10 @@
 import ./brackets { depth, is_balanced }
 import ./neighbors { walk_down }
 import ./plant { Part, Plant, Symbol }
+import ./survey { Survey }
+import ./tidying { tidied }
+
+part proofs/cutting
 
 pub type Cut =
   | whole         // takes the part off at its foot
@@ -36,8 +40,77 @@ spec fn remains(symbols: [Symbol], cuts: [Cut?], end: Int) -> [Symbol] {
   }
 }
 
-// Makes all the cuts at once. `cuts` has an entry for each symbol.
-pub fn apply(symbols: [Symbol], cuts: [Cut?]) -> Plant {
+// The same for the whole plant, once it's tidied.
+spec fn pruned(symbols: [Symbol], cuts: [Cut?]) -> [Symbol] {
+  left = remains(symbols, cuts, symbols.size)
+  tidied(left, left.size)
+}
+
+spec fn survives(symbols: [Symbol], cuts: [Cut?], at: Int) -> Bool {
+  0 <= at < symbols.size and symbols[at] is :part(_) and remnant(symbols, cuts, at).size > 0
+}
+
+spec fn new_position(symbols: [Symbol], cuts: [Cut?], at: Int) -> Int {
+  tidied(remains(symbols, cuts, symbols.size), remains(symbols, cuts, at).size).size
+}
+
+// The part is on the part that bore it, in a branch of the same order, and just where it was. Only
+// a stub has a new end.
+spec fn is_undisturbed(vine: Survey, cuts: [Cut?], left: Survey, at: Int) -> Bool {
+  now = new_position(vine.symbols, cuts, at)
+  0 <= at < vine.symbols.size == cuts.size
+    and 0 <= now < left.symbols.size
+    and identical([left.symbols[now]], remnant(vine.symbols, cuts, at))
+    and match vine.below[at] {
+      none => left.below[now] is none
+      some(below) => left.below[now] == new_position(vine.symbols, cuts, below)
+    }
+    and left.places[now].order == vine.places[at].order
+    and identical(left.places[now].foot, vine.places[at].foot)
+    and (cuts[at] is not none or identical(left.places[now].end, vine.places[at].end))
+}
+
+// How many times the gardener has to cut, before `end`. A cut that's beyond another needn't be
+// made.
+spec fn needed(symbols: [Symbol], cuts: [Cut?], end: Int) -> Int {
+  range_list(0, end).count(at => cuts.get(at) is some(some(_)) and not is_beyond(symbols, cuts, at))
+}
+
+pub data Pruned { left: Survey, cuts: Int }
+
+// Makes all the cuts at once, and returns the vine as the gardener then sees it. `cuts` has an
+// entry for each symbol.
+pub fn prune(vine: Survey, cuts: [Cut?]) -> Pruned {
+  require cuts.size == vine.symbols.size
+
+  // The parts that are left are just those that aren't cut off or beyond a cut.
+  claim if succeeds {
+    identical(
+      result.left.symbols.filter(symbol => symbol is :part(_)),
+      remains(vine.symbols, cuts, cuts.size).filter(symbol => symbol is :part(_)),
+    )
+  }
+
+  claim if succeeds {
+    every at in 0..cuts.size {
+      if survives(vine.symbols, cuts, at) { is_undisturbed(vine, cuts, result.left, at) }
+    }
+  }
+
+  claim if succeeds { result.cuts == needed(vine.symbols, cuts, cuts.size) }
+
+  count = count_needed(vine.symbols, cuts)
+  left = Survey(apply(vine.symbols, cuts))
+  prove every at in 0..cuts.size {
+    if survives(vine.symbols, cuts, at) { is_undisturbed(vine, cuts, left, at) }
+  } by {
+    if survives(vine.symbols, cuts, at) { survivor_stays(vine, cuts, left, at) }
+  }
+
+  Pruned { left, cuts: count }
+}
+
+fn apply(symbols: [Symbol], cuts: [Cut?]) -> Plant {
   require cuts.size == symbols.size
   proved require is_balanced(symbols)
   claim identical(result, remains(symbols, cuts, symbols.size))
@@ -60,16 +133,18 @@ pub fn apply(symbols: [Symbol], cuts: [Cut?]) -> Plant {
   kept
 }
 
-// How many times the gardener has to cut. A cut that's beyond another needn't be made.
-pub fn count_needed(symbols: [Symbol], cuts: [Cut?]) -> Int {
+fn count_needed(symbols: [Symbol], cuts: [Cut?]) -> Int {
   proved require is_balanced(symbols)
+  claim result == needed(symbols, cuts, symbols.size)
 
-  var needed = 0
+  var count = 0
   for at, is_gone in all_beyond(symbols, cuts) {
-    if cuts[at] is not none and not is_gone { needed += 1 }
+    invariant count == needed(symbols, cuts, at)
+
+    if cuts[at] is not none and not is_gone { count += 1 }
   }
 
-  needed
+  count
 }
 
 fn all_beyond(symbols: [Symbol], cuts: [Cut?]) -> List<Bool> {
@@ -87,13 +162,6 @@ fn all_beyond(symbols: [Symbol], cuts: [Cut?]) -> List<Bool> {
   }
 
   beyond
-}
-
-proof fn brackets_stay(symbols: [Symbol], cuts: [Cut?], end: Int) {
-  require cuts.size == symbols.size, 0 <= end <= symbols.size
-  claim depth(remains(symbols, cuts, end)) == depth(symbols[..end])
-
-  if end > 0 { brackets_stay(symbols, cuts, end - 1) }
 }
 
 // No cut leaves a part hanging in the air, or grafts it onto another: each part that's left has the
@@ -114,35 +182,4 @@ pub proof fn survivors_stay_attached(symbols: [Symbol], cuts: [Cut?], at: Int) {
   remains_grow(symbols, cuts, at, symbols.size)
   spec before = remains(symbols, cuts, at)
   neighbors.walk_ignores_the_rest(before, remains(symbols, cuts, symbols.size), before.size, 0)
-}
-
-proof fn walk_finds_the_same(symbols: [Symbol], cuts: [Cut?], end: Int, skipping: Int) {
-  require cuts.size == symbols.size, 0 <= end <= symbols.size
-
-  spec left = remains(symbols, cuts, end)
-  claim match walk_down(symbols, end, skipping) {
-    none => walk_down(left, left.size, skipping) is none
-    some(found) => if remnant(symbols, cuts, found).size > 0 {
-      walk_down(left, left.size, skipping) == remains(symbols, cuts, found).size
-    }
-  }
-
-  if end > 0 {
-    next = match symbols[end - 1] {
-      :part(_) => skipping
-      :close => skipping + 1
-      :open => max(skipping - 1, 0)
-    }
-
-    before = remains(symbols, cuts, end - 1)
-    walk_finds_the_same(symbols, cuts, end - 1, next)
-    neighbors.walk_ignores_the_rest(before, left, before.size, next)
-  }
-}
-
-proof fn remains_grow(symbols: [Symbol], cuts: [Cut?], from: Int, to: Int) {
-  require 0 <= from <= to
-  claim remains(symbols, cuts, from).is_prefix_of(remains(symbols, cuts, to))
-
-  if from < to { remains_grow(symbols, cuts, from, to - 1) }
 }

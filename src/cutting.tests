@@ -1,5 +1,4 @@
 import ./samples { spelled, spelling }
-import ./tidying
 
 // `marks` has an x below each part to take off, and a / below each stem to cut down to 4 cm.
 fn cut(letters: Str, marks: Str) -> Plant {
@@ -9,7 +8,7 @@ fn cut(letters: Str, marks: Str) -> Plant {
     else => none
   })
 
-  tidying.without_empty_branches(apply(spelled(letters), cuts))
+  prune(Survey(spelled(letters)), cuts).left.symbols
 }
 
 test "a cut on the main stem takes the branches above it, and leaves those below" {

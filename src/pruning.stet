@@ -1,9 +1,8 @@
 // Pruning plans: when to cut, and where.
 import random { Rng }
-import ./brackets { is_balanced }
-import ./cutting { Cut }
+import ./cutting { Cut, Pruned }
 import ./formula { Condition, Fault, Scene }
-import ./plant { Kind, Plant }
+import ./plant { Kind }
 import ./survey { Place, Survey }
 import ./trellis
 
@@ -19,8 +18,6 @@ pub type Rank = highest | lowest | oldest
 // The parts of one kind that meet the condition, or with `only`, just so many of them.
 pub data Selection { kind: Kind, only: (Rank, Int)? = none, condition: Condition? = none }
 
-pub data Pruned { left: Plant, cuts: Int }
-
 pub fn Schedule.includes(self, week: Int) -> Bool {
   @first <= week <= @last and (week - @first) % @interval == 0
 }
@@ -31,8 +28,6 @@ pub fn Schedule.includes(self, week: Int) -> Bool {
 pub data Dice { rolled: Map<u64, Rng> = Map() }  // by the part's luck
 
 pub fn Step.carry_out(self, scene: Scene, edit dice: Dice) -> Pruned uses nothing {
-  claim if succeeds { is_balanced(result.left) }
-
   cuts = match @action {
     :remove(selection) => selection.cuts(scene, edit dice) catch problem {
       fail Fault { line: @line, problem }
@@ -42,8 +37,7 @@ pub fn Step.carry_out(self, scene: Scene, edit dice: Dice) -> Pruned uses nothin
       trim(scene.survey, place => trellis.exit_above(height, place.foot, place.end))
   }
 
-  symbols = scene.survey.symbols
-  Pruned { left: cutting.apply(symbols, cuts), cuts: cutting.count_needed(symbols, cuts) }
+  cutting.prune(scene.survey, cuts)
 }
 
 fn Selection.cuts(self, scene: Scene, edit dice: Dice) -> List<Cut?> {

@@ -1,4 +1,4 @@
-import ./plant { Part, Symbol }
+import ./plant { Part, Plant, Symbol }
 import ./samples { spelled, spelling }
 import ./trellis { Trellis }
 
@@ -12,7 +12,7 @@ fn prune(take symbols: Plant, action: Action) -> Pruned {
 
 fn outcome(letters: Str, action: Action) -> Text {
   pruned = prune(spelled(letters), action)
-  "{spelling(pruned.left)} by {pruned.cuts}"
+  "{spelling(pruned.left.symbols)} by {pruned.cuts}"
 }
 
 test "a schedule repeats from its first week, up to its last" {
@@ -24,11 +24,11 @@ test "parts are chosen by kind, condition and rank" {
   vine = "S[T]S[T]ST"
   on_the_side = Condition.compare(:measure([], :order), :more, :constant(0.0))
   tips = Selection { kind: :tip }
-  expect outcome(vine, :remove(tips)) == "S[]S[]S by 3"
-  expect outcome(vine, :remove(Selection { ..tips, only: (:lowest, 2) })) == "S[]S[]ST by 2"
-  expect outcome(vine, :remove(Selection { ..tips, only: (:highest, 9) })) == "S[]S[]S by 3"
+  expect outcome(vine, :remove(tips)) == "SSS by 3"
+  expect outcome(vine, :remove(Selection { ..tips, only: (:lowest, 2) })) == "SSST by 2"
+  expect outcome(vine, :remove(Selection { ..tips, only: (:highest, 9) })) == "SSS by 3"
   expect outcome(vine, :remove(Selection { ..tips, only: (:highest, 1), condition: on_the_side }))
-    == "S[T]S[]ST by 1"
+    == "S[T]SST by 1"
   expect outcome(vine, :remove(Selection { kind: :flower })) == "S[T]S[T]ST by 0"
 }
 
@@ -38,7 +38,7 @@ test "the oldest parts go first, wherever they are" {
     vine.append([:open, :part(Part { kind: :bud, age }), :close])
   }
 
-  left = prune(vine, :remove(Selection { kind: :bud, only: (:oldest, 2) })).left
+  left = prune(vine, :remove(Selection { kind: :bud, only: (:oldest, 2) })).left.symbols
   expect left.filter_map(symbol => if symbol is :part(bud) { some(bud.age) } else { none })
     == [2, 0]
 }
@@ -49,36 +49,39 @@ test "a stem is as high as its upper end" {
   // The first branch runs from 0 up to 18, and the last from 10 down to 4.
   vine: Plant = [:open, stem(18.0, 0.0), :close, stem(10.0, 0.0), :open, stem(6.0, 180.0), :close]
   stems = Selection { kind: :stem }
-  expect spelling(prune(vine, :remove(Selection { ..stems, only: (:highest, 1) })).left) == "[]S[S]"
-  expect spelling(prune(vine, :remove(Selection { ..stems, only: (:lowest, 1) })).left) == "[S]S[]"
+  expect spelling(prune(vine, :remove(Selection { ..stems, only: (:highest, 1) })).left.symbols)
+    == "S[S]"
+  expect spelling(prune(vine, :remove(Selection { ..stems, only: (:lowest, 1) })).left.symbols)
+    == "[S]S"
 }
 
 test "a tie goes to the part that branches off first" {
-  expect outcome("S[T]ST", :remove(Selection { kind: :tip, only: (:oldest, 1) })) == "S[]ST by 1"
+  expect outcome("S[T]ST", :remove(Selection { kind: :tip, only: (:oldest, 1) })) == "SST by 1"
 }
 
 test "a trim cuts through a stem where it crosses the edge" {
   pruned = prune(spelled("S[SSST]S[F]SST"), :trim_to_trellis)
-  expect spelling(pruned.left) == "S[SS]S[F]" and pruned.cuts == 2
-  expect pruned.left[3] is :part(stub) and stub.length == 5.0
-  expect prune(pruned.left, :trim_to_trellis).cuts == 0
+  expect spelling(pruned.left.symbols) == "S[SS]S[F]" and pruned.cuts == 2
+  expect pruned.left.symbols[3] is :part(stub) and stub.length == 5.0
+  expect prune(pruned.left.symbols, :trim_to_trellis).cuts == 0
 }
 
 test "a trim to a height leaves the sides alone" {
-  expect outcome("S[SSST]S[F]ST", :trim_to_height(12.0)) == "S[SSST]S[] by 1"
+  expect outcome("S[SSST]S[F]ST", :trim_to_height(12.0)) == "S[SSST]S by 1"
   expect outcome("ST", :trim_to_height(0.0)) == " by 1"
 }
 
 test "a trim to a height leaves a stub that reaches just that high" {
   (angle, stub_length) = each((0.0, 3.0), (60.0, 6.0), (-60.0, 6.0))
   pruned = prune([stem(10.0, 0.0), stem(40.0, angle)], :trim_to_height(13.0))
-  expect pruned.left is [_, :part(stub)] and (stub.length - stub_length).abs() < 1.0e-9
-  expect prune(pruned.left, :trim_to_height(13.0)).cuts == 0
+  expect pruned.left.symbols is [_, :part(stub)] and (stub.length - stub_length).abs() < 1.0e-9
+  expect prune(pruned.left.symbols, :trim_to_height(13.0)).cuts == 0
 }
 
 test "a trim takes what has grown back past the edge" {
   arch: Plant = [stem(30.0, 0.0), stem(25.0, 180.0), :part(Part { kind: :tip })]
-  expect prune(arch, each(Action.trim_to_trellis, :trim_to_height(20.0))).left == [stem(20.0, 0.0)]
+  expect prune(arch, each(Action.trim_to_trellis, :trim_to_height(20.0))).left.symbols
+    == [stem(20.0, 0.0)]
 }
 
 test "a step that can't be worked out is reported with its line" {

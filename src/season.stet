@@ -58,7 +58,7 @@ fn Week.next(self, setup: Garden, plan: Plan) -> Week {
     if not step.schedule.includes(number) { continue }
     pruned = step.carry_out(week.scene(setup), edit dice)
     week.cuts += pruned.cuts
-    week.vine = Survey(pruned.left)
+    week.vine = pruned.left
   }
 
   week

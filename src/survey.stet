@@ -1,8 +1,8 @@
 // A plant as it stands, with each part's neighbors and place worked out. Rules, cuts, counts and
 // drawings all read a Survey, and none of them can change it.
-import ./brackets { is_balanced }
+import ./brackets { depth, is_balanced }
 import ./neighbors
-import ./plant { Part, Plant }
+import ./plant { Part, Plant, Symbol }
 import ./tidying { tidied }
 import ./trellis { Point, Trellis }
 
@@ -30,6 +30,30 @@ pub type Survey {
     and @places.size == @symbols.size
   claim every at in 0..@symbols.size { @below[at] == neighbors.walk_down(@symbols, at, 0) }
   claim every at in 0..@symbols.size { @above[at] == neighbors.walk_up(@symbols, at + 1, 0) }
+  claim every at in 0..@symbols.size { is_in_place(@symbols, @places, at) }
+
+const root = Point { x: 0.0, y: 0.0 }
+
+// A part stands on the end of the one below it, and reaches as far as its own length and angle say.
+pub spec fn is_in_place(symbols: [Symbol], places: [Place], at: Int) -> Bool {
+  if not (0 <= at < symbols.size and at < places.size) { return false }
+  :part(part) = symbols[at] else return true
+  place = places[at]
+  foot = if neighbors.walk_down(symbols, at, 0) is some(below) { places[below].end } else { root }
+  identical(place.foot, foot)
+    and identical(place.end, reach(foot, part))
+    and place.end.x.is_finite()
+    and place.end.y.is_finite()
+    and depth(symbols[..at]) == place.order
+}
+
+// Where a part ends.
+fn reach(foot: Point, part: Part) -> Point {
+  Point {
+    x: foot.x + part.length * part.angle.to_radians().sin(),
+    y: foot.y + part.length * part.angle.to_radians().cos(),
+  }
+}
 
 // The stems' lengths add up to more than a number can hold.
 pub data TooLong {}
@@ -38,6 +62,13 @@ pub fn Survey.new(take grown: Plant) -> Survey {
   proved require is_balanced(grown)
   claim if succeeds {
     identical(result.symbols, tidied(old grown, (old grown).size))
+  }
+
+  claim if succeeds {
+    identical(
+      result.symbols.filter(symbol => symbol is :part(_)),
+      (old grown).filter(symbol => symbol is :part(_)),
+    )
   }
 
   symbols = tidying.without_empty_branches(grown)
@@ -49,17 +80,25 @@ pub fn Survey.new(take grown: Plant) -> Survey {
 
 // Each part starts where the one below it ends.
 fn lay_out(symbols: Plant, below: [Int?]) -> List<Place> {
+  proved require is_balanced(symbols) and below.size == symbols.size
+  proved require every at in 0..symbols.size { below[at] == neighbors.walk_down(symbols, at, 0) }
+  claim if succeeds {
+    result.size == symbols.size and every at in 0..symbols.size { is_in_place(symbols, result, at) }
+  }
+
+  proof brackets.never_closes_early(symbols)
   var places = List<Place>(), order = 0
   for at, symbol in symbols {
-    foot = if below[at] is some(bearer) { places[bearer].end } else { Point { x: 0.0, y: 0.0 } }
+    invariant places.size == at and depth(symbols[..at]) == order
+    invariant every done in 0..at { is_in_place(symbols, places, done) }
+
+    prove depth(symbols[..at + 1]) is not none
+    foot = if below[at] is some(bearer) { places[bearer].end } else { root }
     var end = foot
     match symbol {
       :open => order += 1
       :close => order -= 1
-      :part(part) => {
-        end.x += part.length * part.angle.to_radians().sin()
-        end.y += part.length * part.angle.to_radians().cos()
-      }
+      :part(part) => end = reach(foot, part)
     }
 
     if not (end.x.is_finite() and end.y.is_finite()) { fail TooLong {} }
