@@ -29,8 +29,12 @@ pub data Dice { rolled: Map<u64, Rng> = Map() }  // by the part's luck
 
 pub fn Step.carry_out(self, scene: Scene, edit dice: Dice) -> Pruned uses nothing {
   cuts = match @action {
-    :remove(selection) => selection.cuts(scene, edit dice) catch problem {
-      fail Fault { line: @line, problem }
+    :remove(selection) => {
+      fitting = selection.fitting(scene, edit dice) catch problem {
+        fail Fault { line: @line, problem }
+      }
+
+      selection.cuts(scene.survey, fitting)
     }
     :trim_to_trellis => trim(scene.survey, place => scene.trellis.exit(place.foot, place.end))
     :trim_to_height(height) =>
@@ -40,22 +44,71 @@ pub fn Step.carry_out(self, scene: Scene, edit dice: Dice) -> Pruned uses nothin
   cutting.prune(scene.survey, cuts)
 }
 
-fn Selection.cuts(self, scene: Scene, edit dice: Dice) -> List<Cut?> {
-  var chosen = List<Int>()
+spec fn is_of_kind(vine: Survey, at: Int, kind: Kind) -> Bool {
+  vine.symbols.get(at) is some(:part(part)) and part.kind == kind
+}
+
+spec fn is_ascending(positions: [Int]) -> Bool {
+  every later in 0..positions.size {
+    every earlier in 0..later { positions[earlier] < positions[later] }
+  }
+}
+
+// The positions of the parts that are of the right kind, and meet the condition.
+fn Selection.fitting(self, scene: Scene, edit dice: Dice) -> List<Int> {
+  claim if succeeds {
+    is_ascending(result) and every at in result { is_of_kind(scene.survey, at, @kind) }
+  }
+
+  claim if @condition is none {
+    succeeds and every at in 0..scene.survey.symbols.size {
+      result.has(at) == is_of_kind(scene.survey, at, @kind)
+    }
+  }
+
+  var found = List<Int>()
   for at, symbol in scene.survey.symbols {
+    invariant every each in found { each < at and is_of_kind(scene.survey, each, @kind) }
+    invariant is_ascending(found)
+    invariant if @condition is none {
+      every done in 0..at { found.has(done) == is_of_kind(scene.survey, done, @kind) }
+    }
+
     :part(part) = symbol else continue
     if part.kind != @kind { continue }
     if @condition is some(condition) and not dice.test(condition, scene, at) { continue }
-    chosen.push(at)
+    found.push(at)
   }
 
-  if @only is some((rank, count)) and count < chosen.size {
-    chosen.sort_by(at => rank.key(scene.survey, at))
-    chosen.truncate(count)
+  found
+}
+
+// Takes off the fitting parts, or with `only`, those of them that rank first.
+fn Selection.cuts(self, vine: Survey, fitting: [Int]) -> List<Cut?> {
+  proved require is_ascending(fitting) and every at in fitting { is_of_kind(vine, at, @kind) }
+  claim result.size == vine.symbols.size
+  claim every at, cut in result { cut is none or (cut is some(:whole) and fitting.has(at)) }
+  claim result.count(cut => cut is not none)
+    == if @only is some((_, count)) { min(count, fitting.size) } else { fitting.size }
+  claim every spared in fitting {
+    result[spared] is not none
+      or @only is some((rank, _))
+        and every at, cut in result { cut is none or rank.prefers(vine, at, spared) }
   }
 
-  var cuts: List<Cut?> = List.filled(scene.survey.symbols.size, none)
-  for at in chosen { cuts[at] = :whole }
+  var chosen = copy fitting
+  if @only is some((rank, count)) { chosen = rank.first(count, vine, chosen) }
+
+  var cuts: List<Cut?> = List.filled(vine.symbols.size, none)
+  for done, at in chosen {
+    invariant cuts.size == vine.symbols.size and cuts.count(cut => cut is not none) == done
+    invariant every each, cut in cuts {
+      if chosen[..done].has(each) { cut is some(:whole) } else { cut is none }
+    }
+
+    cuts[at] = :whole
+  }
+
   cuts
 }
 
@@ -82,13 +135,37 @@ fn first_dice(luck: u64, week: Int) -> Rng {
   random.new(source.next())
 }
 
-// The part with the smallest key is cut first.
-fn Rank.key(self, vine: Survey, at: Int) -> F64 {
+// Whether the part at `at` is to be cut sooner than the other. A tie goes to the one written first.
+spec fn Rank.prefers(self, vine: Survey, at: Int, other: Int) -> Bool {
+  some(:part(part)) = vine.symbols.get(at) else return false
+  some(:part(other_part)) = vine.symbols.get(other) else return false
+  (height, other_height) = (vine.places[at].end.y, vine.places[other].end.y)
   match self {
-    :highest => -vine.places[at].end.y
-    :lowest => vine.places[at].end.y
-    :oldest => -F64(vine.part(at).age)
+    :highest => height > other_height or (height == other_height and at < other)
+    :lowest => height < other_height or (height == other_height and at < other)
+    :oldest => part.age > other_part.age or (part.age == other_part.age and at < other)
   }
+}
+
+// The `count` parts that rank first among those at these positions.
+fn Rank.first(self, count: Int, vine: Survey, take fitting: List<Int>) -> List<Int> {
+  proved require is_ascending(fitting)
+  proved require every at in fitting { vine.symbols.get(at) is some(:part(_)) }
+  claim result.size == min(count, (old fitting).size)
+  claim every at in result { (old fitting).has(at) and result.count_of(at) == 1 }
+  claim every spared in old fitting {
+    result.has(spared) or every at in result { @prefers(vine, at, spared) }
+  }
+
+  if count >= fitting.size { return fitting }
+  match self {
+    :highest => fitting.sort_by(at => -vine.places[at].end.y)
+    :lowest => fitting.sort_by(at => vine.places[at].end.y)
+    :oldest => fitting.sort_by(at => -vine.part(at).age)
+  }
+
+  fitting.truncate(count)
+  fitting
 }
 
 // Cuts each stem at the fraction of its length that `exit` gives.

@@ -29,6 +29,8 @@ test "parts are chosen by kind, condition and rank" {
   expect outcome(vine, :remove(Selection { ..tips, only: (:highest, 9) })) == "SSS by 3"
   expect outcome(vine, :remove(Selection { ..tips, only: (:highest, 1), condition: on_the_side }))
     == "S[T]SST by 1"
+  expect outcome(vine, :remove(Selection { ..tips, only: (:oldest, Int.max_value()) }))
+    == "SSS by 3"
   expect outcome(vine, :remove(Selection { kind: :flower })) == "S[T]S[T]ST by 0"
 }
 
