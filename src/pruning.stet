@@ -4,7 +4,7 @@ import ./cutting { Cut, Pruned }
 import ./formula { Condition, Fault, Scene }
 import ./plant { Kind }
 import ./survey { Place, Survey }
-import ./trellis
+import ./trellis { hair }
 
 pub data Plan { name: Text, steps: List<Step> = [] }
 pub data Step { line: Int, schedule: Schedule, action: Action }
@@ -28,7 +28,28 @@ pub fn Schedule.includes(self, week: Int) -> Bool {
 pub data Dice { rolled: Map<u64, Rng> = Map() }  // by the part's luck
 
 pub fn Step.carry_out(self, scene: Scene, edit dice: Dice) -> Pruned uses nothing {
-  cuts = match @action {
+  cutting.prune(scene.survey, @cuts(scene, edit dice))
+}
+
+fn Step.cuts(self, scene: Scene, edit dice: Dice) -> List<Cut?> {
+  // A trim cuts every part that reaches past its edge, and no other.
+  claim if @action is :trim_to_trellis {
+    succeeds and every at, symbol in scene.survey.symbols {
+      (result[at] is not none)
+        == (symbol is :part(_) and scene.survey.places[at].is_beyond(scene.trellis))
+    }
+  }
+
+  claim if @action is :trim_to_height(height) {
+    succeeds and every at, symbol in scene.survey.symbols {
+      place = scene.survey.places[at]
+      (result[at] is none)
+        == (symbol is not :part(_)
+          or place.foot.y <= height + hair and place.end.y <= height + hair)
+    }
+  }
+
+  match @action {
     :remove(selection) => {
       fitting = selection.fitting(scene, edit dice) catch problem {
         fail Fault { line: @line, problem }
@@ -40,8 +61,6 @@ pub fn Step.carry_out(self, scene: Scene, edit dice: Dice) -> Pruned uses nothin
     :trim_to_height(height) =>
       trim(scene.survey, place => trellis.exit_above(height, place.foot, place.end))
   }
-
-  cutting.prune(scene.survey, cuts)
 }
 
 spec fn is_of_kind(vine: Survey, at: Int, kind: Kind) -> Bool {

@@ -8,7 +8,7 @@ pub data Trellis { width: F64, height: F64 }
 pub const grid_size = 10
 
 // Rounding can put a stem that ends on an edge a hair past it. This much still counts as on it.
-const hair = 0.000001
+pub const hair = 0.000001
 
 // The point that's a fraction of the way to another.
 pub fn Point.toward(self, other: Point, fraction: F64) -> Point {
@@ -17,30 +17,76 @@ pub fn Point.toward(self, other: Point, fraction: F64) -> Point {
 
 // The edges belong to the trellis.
 pub fn Trellis.holds(self, point: Point) -> Bool {
-  point.x.abs() <= @width / 2.0 + hair and -hair <= point.y <= @height + hair
+  is_within(point.x, -@width / 2.0, @width / 2.0) and is_within(point.y, 0.0, @height)
+}
+
+fn is_within(at: F64, low: F64, high: F64) -> Bool { low - hair <= at <= high + hair }
+
+// Within a kilometer of the root, a stub is proved to end this near to where it should.
+const kilometer = 100_000.0
+const slack = 0.00001
+
+spec fn is_between(at: F64, low: F64, high: F64) -> Bool { low - slack <= at <= high + slack }
+
+spec fn is_at_an_end(at: F64, low: F64, high: F64) -> Bool {
+  at <= low + slack or at >= high - slack
 }
 
 // The fraction of a stem that lies before it first leaves the trellis, or none if it never does.
 pub fn Trellis.exit(self, foot: Point, end: Point) -> F64? {
+  // The stub ends on an edge, and isn't past any.
+  spec is_usual = 0.0 < @width <= kilometer
+    and 0.0 < @height <= kilometer
+    and end.x.abs() <= kilometer
+    and end.y.abs() <= kilometer
+  claim if is_usual and @holds(foot) and result is some(fraction) {
+    stub = foot.toward(end, fraction)
+    (left, right) = (-@width / 2.0, @width / 2.0)
+    0.0 <= fraction <= 1.0
+      and is_between(stub.x, left, right)
+      and is_between(stub.y, 0.0, @height)
+      and (is_at_an_end(stub.x, left, right) or is_at_an_end(stub.y, 0.0, @height))
+  }
+
   if not @holds(foot) { return 0.0 }
   if @holds(end) { return none }
-  min(
-    fraction_between(foot.x, end.x, -@width / 2.0, @width / 2.0),
-    fraction_between(foot.y, end.y, 0.0, @height),
-  )
+  across = fraction_between(foot.x, end.x, -@width / 2.0, @width / 2.0)
+  up = fraction_between(foot.y, end.y, 0.0, @height)
+  proof stays_between(foot.x, end.x, -@width / 2.0, @width / 2.0, min(across, up))
+  proof stays_between(foot.y, end.y, 0.0, @height, min(across, up))
+  min(across, up)
 }
 
 // The same for a level line: the fraction of a stem that lies before it first rises above it.
 pub fn exit_above(height: F64, foot: Point, end: Point) -> F64? {
+  // The stub ends at that height.
+  spec is_usual =
+    height.abs() <= kilometer and foot.y.abs() <= kilometer and end.y.abs() <= kilometer
+  claim if is_usual and foot.y <= height and result is some(fraction) {
+    0.0 <= fraction <= 1.0 and (foot.toward(end, fraction).y - height).abs() <= slack
+  }
+
   if foot.y > height + hair { return 0.0 }
   if end.y <= height + hair { return none }
   fraction_between(foot.y, end.y, foot.y, height)
 }
 
 fn fraction_between(from: F64, to: F64, low: F64, high: F64) -> F64 {
-  if low - hair <= to <= high + hair { return 1.0 }
+  if is_within(to, low, high) { return 1.0 }
   edge = if to > high { high } else { low }
   if (edge - from).abs() <= 2.0 * hair { 0.0 } else { (edge - from) / (to - from) }
+}
+
+proof fn stays_between(from: F64, to: F64, low: F64, high: F64, share: F64) {
+  spec is_usual =
+    -kilometer <= low <= high <= kilometer and to.abs() <= kilometer and is_within(from, low, high)
+  spec fraction = fraction_between(from, to, low, high)
+  spec reached = from + (to - from) * share
+  claim if is_usual { 0.0 <= fraction <= 1.0 }
+  claim if is_usual and 0.0 <= share <= fraction { is_between(reached, low, high) }
+  claim if is_usual and share == fraction and not is_within(to, low, high) {
+    is_at_an_end(reached, low, high)
+  }
 }
 
 // The cells of the grid that a stem runs through, numbered by rows from the bottom left.
