@@ -1,6 +1,6 @@
 // What the gardener counts on a vine.
 import ./brackets { depth }
-import ./plant { Kind, Symbol }
+import ./plant { Kind, Part, Symbol }
 import ./survey { Survey }
 import ./trellis { Trellis, grid_size }
 
@@ -11,7 +11,37 @@ pub data Counts {
   cover: Int,  // the percentage of the trellis's cells that a stem runs through
 }
 
+spec fn sticks_out(vine: Survey, frame: Trellis, at: Int) -> Bool {
+  vine.symbols.get(at) is some(:part(part))
+    and part.kind is :stem | :tip
+    and not (frame.holds(vine.places[at].foot) and frame.holds(vine.places[at].end))
+}
+
+// Whether a part sticks out on the way down from just before `at`. The walk passes over side
+// branches as `walk_down` does, but ends at the foot of its own.
+spec fn sticks_out_lower(vine: Survey, frame: Trellis, at: Int, skipping: Int) -> Bool {
+  decreases at
+
+  if at <= 0 or at > vine.symbols.size { return false }
+  match vine.symbols[at - 1] {
+    :part(_) => (skipping == 0 and sticks_out(vine, frame, at - 1))
+      or sticks_out_lower(vine, frame, at - 1, skipping)
+    :close => sticks_out_lower(vine, frame, at - 1, skipping + 1)
+    :open => skipping > 0 and sticks_out_lower(vine, frame, at - 1, skipping - 1)
+  }
+}
+
+// Each such shoot has just one part that's its first to stick out. This counts those before `end`.
+spec fn shoots_that_stick_out(vine: Survey, frame: Trellis, end: Int) -> Int {
+  range_list(0, end)
+    .count(at => sticks_out(vine, frame, at) and not sticks_out_lower(vine, frame, at, 0))
+}
+
 pub fn of(vine: Survey, frame: Trellis) -> Counts {
+  claim result.tips == vine.symbols.count(symbol => symbol is :part(Part { kind: :tip, .. }))
+  claim result.flowers == vine.symbols.count(symbol => symbol is :part(Part { kind: :flower, .. }))
+  claim result.shoots_beyond == shoots_that_stick_out(vine, frame, vine.symbols.size)
+
   Counts {
     tips: count_kind(vine.symbols, :tip),
     flowers: count_kind(vine.symbols, :flower),
@@ -28,11 +58,17 @@ fn count_kind(symbols: [Symbol], kind: Kind) -> Int {
 // once if any of its stems or its tip is beyond the trellis, so a leaf or a flower alone isn't one.
 fn count_shoots_beyond(vine: Survey, frame: Trellis) -> Int {
   claim never panics
+  claim result == shoots_that_stick_out(vine, frame, vine.symbols.size)
 
   proof brackets.never_closes_early(vine.symbols)
   var total = 0, is_counted = false, outer = List<Bool>()
   for at, symbol in vine.symbols {
     invariant depth(vine.symbols[..at]) == outer.size
+    invariant total == shoots_that_stick_out(vine, frame, at)
+    invariant is_counted == sticks_out_lower(vine, frame, at, 0)
+    invariant every level in 0..outer.size {
+      outer[level] == sticks_out_lower(vine, frame, at, outer.size - level)
+    }
 
     match symbol {
       :open => outer.push(replace(edit is_counted, false))
