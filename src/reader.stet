@@ -133,7 +133,7 @@ fn Reader.as_condition(self, take found: Formula) -> Condition {
 // The functions from here on go from the operators that bind most loosely to those that bind most
 // tightly.
 fn Reader.either(edit self) -> Formula {
-  max_depth 200  // Deeper parentheses could overflow the stack.
+  max_depth 201  // The whole formula, and 200 levels inside it. More could overflow the stack.
 
   first = @both()
   if @next_word() != "or" { return first }

@@ -63,3 +63,9 @@ test "neither a long formula nor a deep one overflows the stack" {
   expect answer("1" + " + 1".repeat(99_999)) == 100_000.0
   expect answer("(".repeat(100_000)) fails TooDeep {}
 }
+
+test "a formula may nest 200 deep" {
+  (opening, closing) = each(("(", ")"), ("max(0, ", ")"), ("if 1 = 2 then 0 else ", ""))
+  expect answer("{opening.repeat(200)}1{closing.repeat(200)}") == 1.0
+  expect answer("{opening.repeat(201)}1{closing.repeat(201)}") fails TooDeep {}
+}
