@@ -29,4 +29,7 @@ test "a neighbor that isn't there is nothing, and reads as 0" {
 test "arithmetic that has no answer fails" {
   expect value_of(:chain(:week, [(:over, :constant(0.0))])) fails :divided_by_zero
   expect value_of(:chain(:week, [(:times, :constant(F64.max_value()))])) fails :too_large
+  expect value_of(
+    :call(:random, :constant(-F64.max_value()), :constant(F64.max_value()))
+  ) fails :too_large
 }

@@ -28,6 +28,7 @@ test "a file needs a trellis, a number of weeks and a start" {
   expect complaint("trellis 1 by 1 weeks 0") == "1:1: the file needs a line such as `start Tip`"
   expect complaint("trellis 0 by 1") == "1:9: a trellis's size has to be more than 0"
   expect complaint("weeks 1.5") == "1:7: `1.5` isn't a whole number"
+  expect complaint("seed 9223372036854775808") == "1:6: this number is too large"
   expect complaint("start self") == "1:7: there's no `self` yet at the start"
 }
 

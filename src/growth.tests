@@ -43,10 +43,10 @@ test "a chance of 30% comes up about that often" {
 }
 
 test "an impossible chance or length is reported with its line" {
-  expect next_week([Rule { ..blooms, chance: :constant(30.0) }], "B") fails Fault {
-    line: 4,
-    problem: :bad_chance,
-  }
+  expect next_week(
+    [Rule { ..blooms, chance: :constant(each(30.0, 1.01, -0.01)) }],
+    "B",
+  ) fails Fault { line: 4, problem: :bad_chance }
 
   expect next_week(
     [Rule { ..blooms, replacement: Replacement([:fresh(:stem, [(:length, :constant(-1.0))])]) }],

@@ -77,7 +77,7 @@ test "--runs sums up what each seed grows by itself" with scenarios {
 
 test "--svg draws each week or each plan, and changes nothing that's printed" with scenarios {
   with_tool(() => {
-    (command, panels) = each(("grow", 4), ("compare", 2))
+    (command, panels) = each(("grow", 4), ("compare", 2), ("compare --runs 3", 2))
     expect run_command("{command} pole --svg out.svg") == run_command("{command} pole")
     expect read_file("out.svg") is some(svg) and svg.count("% cover") == panels
   })
@@ -99,6 +99,9 @@ test "--seed takes the place of the file's seed" with scenarios {
     expect run_command("grow pea --seed 1") == run_command("grow pea")
     expect run_command("grow pea --seed 2").stdout.last_bytes(500)
       != run_command("grow pea").stdout.last_bytes(500)
+
+    write_file("other", example.replace("seed 1", "seed 2"))
+    expect run_command("grow other") == run_command("grow pea --seed 2")
   })
 }
 
@@ -123,6 +126,10 @@ test "each failure has its message and exit code" with scenarios {
       1,
       "line 9: a chance isn't between 0% and 100%, in week 2 of plan unpruned with seed 1",
     )
+
+    write_file("bad", "{pole}\nrule Stem -> self(length = 1{"0".repeat(308)})")
+    expect run_command("grow bad")
+      == refusal(1, "the vine is too long to measure, in week 3 of plan unpruned with seed 1")
   })
 }
 

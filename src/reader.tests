@@ -28,6 +28,7 @@ test "arithmetic has its usual order" {
   expect answer("12 / 3 / 2 # a comment") == 2.0
   expect answer("50% * week") == 3.5
   expect answer("min(height, 99) + max(below.height, 0)") == 30.0
+  expect answer("min(99, height) + max(0, below.height)") == 30.0
   expect 3.0 <= answer("random(3, 4)") < 4.0
 }
 

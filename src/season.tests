@@ -58,6 +58,12 @@ test "a season that stops says where and when" {
     ..,
   }
 
+  expect story("weeks 9 start Tip\n\nsignal a = 1 / (week - 2)") fails Stopped {
+    week: 2,
+    line: some(4),
+    ..,
+  }
+
   expect story("weeks 9 start Stem(length = -1)") fails Stopped { week: 0, line: some(2), .. }
 }
 
@@ -74,6 +80,14 @@ test "the same seed grows the same plant, and another seed doesn't" (seed: u64) 
   text = "{twins} plan p week 3: pinch where random(0, 1) < 0.3"
   expect parts(weeks_of(text, seed)[6]) == parts(weeks_of(text, seed)[6])
   expect parts(weeks_of(text, seed)[6]) != parts(weeks_of(text, seed +% 1)[6])
+}
+
+test "a seed makes the random cuts that it always has" {
+  weeks = weeks_of("""
+    weeks 4 start Tip rule Tip -> [Tip] [Tip] [Tip] self
+    plan p week 2 onward: pinch where random(0, 1) < 0.3
+    """)
+  expect weeks.map(week => week.cuts) == [0, 0, 5, 13, 34]
 }
 
 test "a cut on one shoot doesn't change the luck of another" (seed: u64) {

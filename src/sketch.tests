@@ -37,6 +37,11 @@ test "a stem's stroke leans as it does, on either side" {
   ]
 }
 
+test "a bud doesn't hide a tip or a flower in the same place" {
+  expect draw(low, [panel("a", "S[F][B]S[T]B")]).lines()[1..=3].map(line => line[24..25])
+    == ["^", "|", "*"]
+}
+
 test "sketches stand two abreast, to one scale" {
   lines = draw(low, [panel("a", "ST"), panel("b", "SSST"), panel("c", "")]).lines()
   expect lines[0].words().list() == ["a", "b"] and lines[9] == "c"

@@ -40,5 +40,11 @@ END
 expect_exit 2 "$PROGRAM" grow missing
 expect_text err 'no such file or folder'
 
+# A disk that's full, where the system has one to try.
+if [ -w /dev/full ]; then
+  expect_exit 3 sh -c '"$0" grow "$1" > /dev/full' "$PROGRAM" "$example"
+  expect_text err 'the output is incomplete'
+fi
+
 expect_exit 0 "$PROGRAM" --help
 expect_text out usage
