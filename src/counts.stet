@@ -64,6 +64,9 @@ fn count_shoots_beyond(vine: Survey, frame: Trellis) -> Int {
   var total = 0, is_counted = false, outer = List<Bool>()
   for at, symbol in vine.symbols {
     invariant depth(vine.symbols[..at]) == outer.size
+
+    // `is_counted` is about the shoot that `at` is on, and `outer` about those that it branches
+    // from.
     invariant total == shoots_that_stick_out(vine, frame, at)
     invariant is_counted == sticks_out_lower(vine, frame, at, 0)
     invariant every level in 0..outer.size {

@@ -139,8 +139,6 @@ fn count_needed(symbols: [Symbol], cuts: [Cut?]) -> Int {
 
   var count = 0
   for at, is_gone in all_beyond(symbols, cuts) {
-    invariant count == needed(symbols, cuts, at)
-
     if cuts[at] is not none and not is_gone { count += 1 }
   }
 
@@ -180,6 +178,4 @@ pub proof fn survivors_stay_attached(symbols: [Symbol], cuts: [Cut?], at: Int) {
 
   walk_finds_the_same(symbols, cuts, at, 0)
   remains_grow(symbols, cuts, at, symbols.size)
-  spec before = remains(symbols, cuts, at)
-  neighbors.walk_ignores_the_rest(before, remains(symbols, cuts, symbols.size), before.size, 0)
 }

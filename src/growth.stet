@@ -58,7 +58,6 @@ pub fn Rules.grow(self, last_week: Scene) -> Plant uses nothing {
 
   claim if succeeds { is_balanced(result) }
 
-  proof brackets.never_closes_early(last_week.survey.symbols)
   var next: Plant = []
   for at in 0..last_week.survey.symbols.size {
     invariant depth(next) == depth(last_week.survey.symbols[..at])

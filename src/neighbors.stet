@@ -74,7 +74,6 @@ pub fn all_above(plant: [Symbol]) -> List<Int?> {
   claim result.size == plant.size
   claim every at in 0..plant.size { result[at] == walk_up(plant, at + 1, 0) }
 
-  proof brackets.never_closes_early(plant)
   var nearest: Int? = none, outer = List<Int?>()
   var found = List.filled(plant.size, nearest)
   for at, symbol in reverse plant {

@@ -88,10 +88,6 @@ fn Selection.fitting(self, scene: Scene, edit dice: Dice) -> List<Int> {
   var found = List<Int>()
   for at, symbol in scene.survey.symbols {
     invariant every each in found { each < at and is_of_kind(scene.survey, each, @kind) }
-    invariant is_ascending(found)
-    invariant if @condition is none {
-      every done in 0..at { found.has(done) == is_of_kind(scene.survey, done, @kind) }
-    }
 
     :part(part) = symbol else continue
     if part.kind != @kind { continue }

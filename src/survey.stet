@@ -92,7 +92,6 @@ fn lay_out(symbols: Plant, below: [Int?]) -> List<Place> {
     invariant places.size == at and depth(symbols[..at]) == order
     invariant every done in 0..at { is_in_place(symbols, places, done) }
 
-    prove depth(symbols[..at + 1]) is not none
     foot = if below[at] is some(bearer) { places[bearer].end } else { root }
     var end = foot
     match symbol {

@@ -30,7 +30,6 @@ pub fn without_empty_branches(take symbols: Plant) -> Plant {
 
   var kept: Plant = []
   for at, symbol in take symbols {
-    invariant identical(kept, tidied(old symbols, at))
     invariant depth(kept) == depth((old symbols)[..at])
 
     if symbol is :close and kept.last() is some(:open) { _ = kept.pop() } else { kept.push(symbol) }

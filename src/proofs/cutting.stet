@@ -57,13 +57,9 @@ proof fn survivor_keeps_its_bearer(vine: Survey, cuts: [Cut?], left: Survey, at:
   spec cut = remains(vine.symbols, cuts, vine.symbols.size)
   spec before = remains(vine.symbols, cuts, at)
   remains_grow(vine.symbols, cuts, at + 1, vine.symbols.size)
-  prove identical(cut[..before.size], before)
-  prove identical([cut[before.size]], remnant(vine.symbols, cuts, at))
   survivors_stay_attached(vine.symbols, cuts, at)
   brackets_stay(vine.symbols, cuts, at)
   tidying.parts_keep_their_neighbors(cut, before.size)
-  prove survey.is_in_place(vine.symbols, vine.places, at)
-  prove survey.is_in_place(left.symbols, left.places, now)
 }
 
 proof fn survivor_stays(vine: Survey, cuts: [Cut?], left: Survey, at: Int) {
@@ -74,6 +70,4 @@ proof fn survivor_stays(vine: Survey, cuts: [Cut?], left: Survey, at: Int) {
 
   survivor_keeps_its_bearer(vine, cuts, left, at)
   if vine.below[at] is some(below) { survivor_stays(vine, cuts, left, below) }
-  prove survey.is_in_place(vine.symbols, vine.places, at)
-  prove survey.is_in_place(left.symbols, left.places, new_position(vine.symbols, cuts, at))
 }

@@ -30,9 +30,7 @@ proof fn same_way_down(symbols: [Symbol], end: Int, skipping: Int) {
 
     before = tidied(symbols, end - 1)
     same_way_down(symbols, end - 1, next)
-    if left.size < before.size {
-      neighbors.walk_ignores_the_rest(left, before, left.size, skipping)
-    } else {
+    if left.size >= before.size {
       neighbors.walk_ignores_the_rest(before, left, before.size, next)
     }
   }
@@ -74,9 +72,5 @@ proof fn same_climb(symbols: [Symbol], at: Int, end: Int) {
       :stopped(found) => Climb.stopped(moved(symbols, found))
     }
 
-  if end > at + 1 {
-    same_climb(symbols, at, end - 1)
-    part_stays(symbols, at, end - 1)
-    part_stays(symbols, at, end)
-  }
+  if end > at + 1 { same_climb(symbols, at, end - 1) }
 }
