@@ -91,17 +91,46 @@ order written, and each sees the plant as the one before left it.
 | `trim to trellis`, `trim to height 60` | the rest of each stem, from just where it crosses the edge |
 
 ## What's proved, and what's tested
-Proved, for every plant:
-- A part's neighbors are the first parts met by walking down and up its stem, past any side branches.
-- Next week's plant is each part's replacement, in order, and each of those is worked out from last
-  week's plant alone. Which replacement the rules give is only tested.
-- Cutting removes the parts that are cut off and those beyond them, shortens the stems that are cut
-  through, and changes no other part. Every part that's left is still on the part that bore it.
-  Choosing where to cut is only tested, and so is that clearing away emptied brackets moves nothing.
+Proved, for every plant, with where each proof stops:
+- **Brackets.** Whatever the file says, a plant's brackets stay balanced through all growing and
+  cutting, so finding neighbors and counting shoots can't crash.
+- **Neighbors.** A part's neighbors are the first parts met by walking down and up its stem, past any
+  side branches. That a formula reads the right neighbor is only tested.
+- **Growing.** Next week's plant is each part's replacement, in order, and each of those is worked out
+  from last week's plant alone. Which replacement the rules give is only tested.
+- **Emptied branches.** Clearing away brackets that hold nothing keeps every part, both of its
+  neighbors and its `order`.
+- **Positions.** Each part starts where the one below it ends. Working out its end from its length and
+  angle is only tested.
+- **Cutting.** In the vine that a step leaves, the parts that were cut off and those beyond them are
+  gone, the stems that were cut through are stubs, and no other part has changed. Every part that's
+  left is on the part that bore it, of the same `order`, and exactly where it was. The step counts the
+  cuts that aren't beyond another.
+- **Choosing parts.** `pinch` and `cut` choose only parts of their kind, and with no `where`, they
+  choose among all of those. They cut all that fit, or just as many as were asked for if there are
+  more, and then spare none that's higher, lower or older than one they cut. A tie goes to the part
+  that's written first. Which parts a `where` lets through is only tested.
+- **Trimming.** A trim cuts every part that reaches past its edge, and no other. Within a kilometer of
+  the root, the crossing that it finds is on the edge, to 0.00001 cm. Turning that into the stub's
+  length is only tested.
+- **Counts.** A vine's counts of tips, flowers and shoots beyond the trellis are right. Cover is only
+  tested, and so is the check of whether one point is on the trellis, which these counts and the trims
+  rely on.
+
+These are about steps that finish. That a season stops only for the mistakes in NOTES.md is only
+tested, and so is that it takes the right steps in the right weeks.
 
 The compiler checks that a season can't read the clock, a file or the system's random numbers, so the
-same file and seed grow the same plant.
+same file and seed grow the same plant. Tests hold a few seeds to what they grow today.
 
-Only tested: reading the file, formulas, positions, counts and drawings, that a cut on one shoot
-doesn't change another's luck, and that the program doesn't crash. Whole seasons with random cuts are
-compared with a separate model.
+Only tested:
+- Whole seasons. Generated gardens, with their own rules, angles, trims, ranks and repeating steps, are
+  compared each week with a separate model, part by part and in every count. The model has no luck, so
+  chances and `random` are tested by how often they come up.
+- That a cut on one shoot doesn't change another's luck, under generated rules and plans.
+- That drawings put each part in its place, and that each drawing and row is of the plan, week and seed
+  that it names. The SVG is checked as text, and not in a browser.
+- Reading the file, formulas, averages, and that the rest of the program doesn't crash.
+
+Checked as it runs: that a chance, a length, a division or a very large number makes sense, and any
+index or sum that the compiler didn't prove safe.
