@@ -118,7 +118,8 @@ Proved, for every plant, with where each proof stops:
   rely on.
 
 These are about steps that finish. That a season stops only for the mistakes in NOTES.md is only
-tested, and so is that it takes the right steps in the right weeks.
+tested. So is the code that joins these together: taking the right steps in the right weeks, and
+handing what each one chose to the cutting.
 
 The compiler checks that a season can't read the clock, a file or the system's random numbers, so the
 same file and seed grow the same plant. Tests hold a few seeds to what they grow today.
