@@ -9,6 +9,10 @@ fn answer(text: Str) -> F64 {
   var reader = Reader(text), dice = random.new(1)
   number = reader.number()
   reader.input.expect_end()
+
+  // This vine has no values, and `garden.parse` refuses a name that isn't declared.
+  if not reader.names.is_empty() { fail reader.input.error("there's no such value") }
+
   vine = Survey(spelled("S[B]ST"))
   scene = Scene { survey: vine, trellis: Trellis { width: 10.0, height: 15.0 }, week: 7 }
   number.evaluate(scene, 4, edit dice)
