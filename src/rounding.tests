@@ -1,4 +1,5 @@
 // Checks that rounding decides nothing: a garden grows as it would if it were worked out on paper.
+import random { Rng }
 import ./garden
 import ./samples { spelling }
 import ./season
@@ -33,4 +34,74 @@ test "ten tenths make one" {
 test "a chance or a length may dwindle to just nothing" {
   expect outcome("weeks 5 start Bud rule Bud when age <= 3 chance 60% - 20% * age -> self") == "B"
   expect outcome("weeks 4 start Tip rule Tip -> Stem(length = 0.6 - 0.2 * age) self") == "SSSST"
+}
+
+fn written(hundredths: Int) -> Text { (F64(hundredths) / 100.0).to_fixed(2) }
+
+// Rules for a bud, which becomes a flower only if the formula comes to just that much: by every
+// comparison, and as a chance and a length that are on their limits.
+fn flowers_if_equal(formula: Str, hundredths: Int) -> Text {
+  (less, exact, more) = (written(hundredths - 1), written(hundredths), written(hundredths + 1))
+  """
+    rule Bud when {formula} < {exact} or {formula} > {exact} or {formula} != {exact} -> Leaf
+    rule Bud when {formula} <= {less} or {formula} >= {more} -> Leaf
+    rule Bud chance {formula} - {exact} -> Leaf
+    rule Bud chance {exact} - {formula} -> Leaf
+    rule Bud when {formula} <= {exact} and {formula} >= {exact} and {formula} = {exact}
+      chance {if hundredths == 0 { "1 + {formula}" } else { "{formula} / {exact}" }}
+      -> Flower Stem(length = {formula} - {exact}) Stem(length = {exact} - {formula})
+    """
+}
+
+test "sums and products of decimals come to what they do on paper" (seed: u64) {
+  var dice = random.new(seed), terms = List<Text>(), total = 0
+  for _ in 0..dice.between(1, 20) {
+    (tenths, other) = (dice.between(-12, 12), dice.between(-12, 12))
+    terms.push("{written(10 * tenths)} * {written(10 * other)}")
+    total += tenths * other
+  }
+
+  if dice.chance(0.5) {
+    terms.push(written(-total))
+    total = 0
+  }
+
+  expect outcome("weeks 1 start Bud {flowers_if_equal("({terms.join(" + ")})", total)}") == "FSS"
+}
+
+// Angles at which a stem rises by a whole number of halves of its length.
+const slopes: List<(Int, Int)> = [(0, 2), (60, 1), (90, 0), (120, -1), (180, -2)]
+
+data Leg { millimeters: Int, angle: Int, halves: Int }
+
+fn some_legs(edit dice: Rng) -> List<Leg> {
+  List.filled_by(dice.between(1, 8), _ => {
+    (angle, halves) = slopes[dice.below(slopes.size)]
+    turns = 360 * dice.between(-1, 1)
+    Leg {
+      millimeters: [1, 7, 50, 100, 333][dice.below(5)],
+      angle: turns + if dice.chance(0.5) { angle } else { -angle },
+      halves,
+    }
+  })
+}
+
+// In hundredths of a centimeter.
+fn rise(legs: [Leg]) -> Int { legs.sum(leg => 5 * leg.millimeters * leg.halves) }
+
+fn stems(legs: [Leg], turn: Int) -> Text {
+  legs
+    .map(leg => "Stem(length = {written(10 * leg.millimeters)}, angle = {leg.angle + turn})")
+    .join(" ")
+}
+
+test "a part is just as high and as far across as it is on paper" (seed: u64) {
+  var dice = random.new(seed)
+  legs = some_legs(edit dice)
+
+  // A quarter turn takes what a shoot rises to how far it goes across.
+  for (measure, turn) in [("height", 0), ("across", 90)] {
+    rules = flowers_if_equal(measure, rise(legs))
+    expect outcome("weeks 1 start {stems(legs, turn)} Bud {rules}").ends_with("FSS")
+  }
 }
