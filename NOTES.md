@@ -35,5 +35,7 @@
 - With `--runs`, the drawings are of the first seed.
 - A chance outside 0% to 100%, a negative length, a division by zero or a number too large to hold
   stops the command, with no output but the message.
+- In a formula, numbers that agree to ten digits are equal, and one less the other is 0. A `height` or
+  an `across` within a millionth of a centimeter of 0 is 0. So `0.1 + 0.2 = 0.3`, as on paper.
 - A formula may nest 200 deep.
 - The terminal's sketch leaves out leaves.

@@ -2,7 +2,7 @@
 import random { Rng }
 import ./plant { Kind }
 import ./survey { Survey }
-import ./trellis { Trellis }
+import ./trellis { Trellis, hair }
 
 pub type Direction = above | below
 
@@ -127,16 +127,27 @@ fn Scene.measure(self, at: Int, measure: Measure) -> F64 {
     :age => F64(part.age)
     :length => part.length
     :angle => part.angle
-    :height => place.end.y
-    :across => place.end.x
+    :height => from_root(place.end.y)
+    :across => from_root(place.end.x)
     :order => F64(place.order)
   }
 }
 
+// Rounding leaves a stem that hangs straight down a hair to one side, which mustn't count.
+fn from_root(distance: F64) -> F64 {
+  if distance.abs() <= hair { 0.0 } else { distance }
+}
+
+// `a - b`, or just 0 if they agree to ten digits. They would then be equal but for rounding, as
+// 0.1 + 0.2 and 0.3 are. Every sum and comparison goes through this.
+pub fn difference(a: F64, b: F64) -> F64 {
+  if (a - b).abs() <= 1.0e-10 * max(a.abs(), b.abs()) { 0.0 } else { a - b }
+}
+
 fn Operator.apply(self, a: F64, b: F64) -> F64 {
   finite(match self {
-    :plus => a + b
-    :minus => a - b
+    :plus => difference(a, -b)
+    :minus => difference(a, b)
     :times => a * b
     :over => if b == 0.0 { fail Problem.divided_by_zero } else { a / b }
   })
@@ -148,12 +159,13 @@ fn finite(number: F64) -> F64 {
 }
 
 fn Comparison.holds(self, a: F64, b: F64) -> Bool {
+  excess = difference(a, b)
   match self {
-    :at_most => a <= b
-    :at_least => a >= b
-    :less => a < b
-    :more => a > b
-    :unequal => a != b
-    :equal => a == b
+    :at_most => excess <= 0.0
+    :at_least => excess >= 0.0
+    :less => excess < 0.0
+    :more => excess > 0.0
+    :unequal => excess != 0.0
+    :equal => excess == 0.0
   }
 }

@@ -106,7 +106,7 @@ fn Rule.apply(self, older: Part, scene: Scene, at: Int, edit dice: Rng) -> Plant
   if @condition is some(condition) and not condition.holds(scene, at, edit dice) { return none }
   if @chance is some(odds) {
     chance = odds.evaluate(scene, at, edit dice)
-    if not (0.0 <= chance <= 1.0) { fail Problem.bad_chance }
+    if chance < 0.0 or formula.difference(chance, 1.0) > 0.0 { fail Problem.bad_chance }
     if dice.float() >= chance { return none }
   }
 

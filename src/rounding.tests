@@ -36,6 +36,13 @@ test "a chance or a length may dwindle to just nothing" {
   expect outcome("weeks 4 start Tip rule Tip -> Stem(length = 0.6 - 0.2 * age) self") == "SSSST"
 }
 
+test "numbers that really differ still do, however small they are" {
+  tiny = "0.{"0".repeat(30)}1"
+  condition = each("{tiny} > 0", "2 * {tiny} - {tiny} > 0", "1.000000001 > 1", "height > 0")
+  expect outcome("weeks 1 start Stem(length = 0.000002) Bud rule Bud when {condition} -> Flower")
+    == "SF"
+}
+
 fn written(hundredths: Int) -> Text { (F64(hundredths) / 100.0).to_fixed(2) }
 
 // Rules for a bud, which becomes a flower only if the formula comes to just that much: by every

@@ -81,19 +81,26 @@ fn Model.find(self, from: Placed, whose: Whose) -> Placed? {
   }
 }
 
+// Numbers that cancel to ten digits leave nothing.
+fn plus(a: F64, b: F64) -> F64 {
+  if (a + b).abs() <= 1.0e-10 * b.abs() { 0.0 } else { a + b }
+}
+
 fn Model.sum(self, from: Placed, sum: Sum) -> F64 {
   part = @find(from, sum.whose) else return F64(sum.plus)
-  F64(sum.plus) + match sum.reading {
+  reading = match sum.reading {
     :age => F64(part.node.age)
     :length => part.node.length
     :angle => part.node.angle
-    :height => part.end.y
-    :across => part.end.x
+    :height => if part.end.y.abs() > hair { part.end.y } else { 0.0 }
+    :across => if part.end.x.abs() > hair { part.end.x } else { 0.0 }
     :order => F64(part.order)
     :auxin => part.node.auxin
     :sap => part.node.sap
     :mark => part.node.mark
   }
+
+  plus(reading, F64(sum.plus))
 }
 
 // The space that a trim keeps, between two opposite corners.
@@ -150,7 +157,7 @@ fn Model.grown(edit self, item: Item) -> List<Item> {
 
   before = @part(node.id)
   from_above = @find(before, :above)?.node.auxin else 0.0
-  auxin = if node.kind is :tip { 3.0 } else { max(from_above - 1.0, 0.0) }
+  auxin = if node.kind is :tip { 3.0 } else { max(plus(from_above, -1.0), 0.0) }
   older = Node { ..node, age: node.age + 1, auxin, sap: @sum(before, @recipe.sap) }
   rule = @recipe.rules.first_where(each => {
     each.kind == node.kind and each.is_lucky and @passes(before, each.checks)
