@@ -22,6 +22,16 @@ test "a level arm is neither above nor below its own height, and a hanging one i
   expect outcome("{espalier} plan p week 1: cut Stem where {condition}") == "S[SB][SL][ST]"
 }
 
+test "of two level arms, the one that's written first is both the highest and the lowest" {
+  arm = "Stem(length = 40, angle"
+  (rank, first, second) = each(("highest", 270, 90), ("lowest", 90, 270))
+  expect outcome("""
+    weeks 1 start Stem(length = 20) [{arm} = {first}) Tip Bud] [{arm} = {second}) Tip Leaf]
+    plan p week 1: pinch 1 {rank}
+    """)
+    == "S[S][STL]"
+}
+
 test "ten tenths make one" {
   expect outcome("""
     weeks 11 value ripeness = 0 start Bud
