@@ -122,3 +122,25 @@ test "a part is just as high and as far across as it is on paper" (seed: u64) {
     expect outcome("weeks 1 start {stems(legs, turn)} Bud {rules}").ends_with("FSS")
   }
 }
+
+test "ranks go by the heights on paper, and then by the order of writing" (seed: u64) {
+  var dice = random.new(seed), legs = List<Leg>(), shoots = List<List<Leg>>()
+  for at in 0..dice.between(2, 8) {
+    // The same stems in another order reach the same height.
+    if at == 0 or dice.chance(0.3) { legs = some_legs(edit dice) } else { dice.shuffle(edit legs) }
+    shoots.push(legs)
+  }
+
+  count = dice.between(1, shoots.size)
+  start = shoots.map(shoot => "[{stems(shoot, 0)} Tip]").join(" ")
+  for (rank, sign) in [("highest", -1), ("lowest", 1)] {
+    ranked = List.filled_by(shoots.size, at => (sign * rise(shoots[at]), at)).sorted()
+    var expected = ""
+    for at, shoot in shoots {
+      is_pinched = ranked[..count].any(entry => entry.1 == at)
+      expected.add("[{"S".repeat(shoot.size)}{if is_pinched { "" } else { "T" }}]")
+    }
+
+    expect outcome("weeks 1 start {start} plan p week 1: pinch {count} {rank}") == expected
+  }
+}
