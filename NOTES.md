@@ -28,8 +28,8 @@
 - A trim takes all that's beyond the crossing, even what has grown back onto the trellis.
 - All parts but stems are points, whatever size they're drawn. A branch with no stem and no tip isn't
   a shoot.
-- `where` narrows the parts before `highest`, `lowest` or `oldest` picks among them. An exact tie goes
-  to the part that's written first. A step that finds nothing to cut does nothing.
+- `where` narrows the parts before `highest`, `lowest` or `oldest` picks among them. Heights within a
+  millionth of a centimeter tie. A step that finds nothing to cut does nothing.
 - `cuts` leaves out a cut that's beyond another of the same step. `compare` totals the season's cuts,
   and its other counts are of the last week alone.
 - With `--runs`, the drawings are of the first seed.

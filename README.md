@@ -109,7 +109,8 @@ Proved, for every plant, with where each proof stops:
 - **Choosing parts.** `pinch` and `cut` choose only parts of their kind, and with no `where`, they
   choose among all of those. They cut all that fit, or just as many as were asked for if there are
   more, and then spare none that's higher, lower or older than one they cut. A tie goes to the part
-  that's written first. Which parts a `where` lets through is only tested.
+  that's written first. Heights up to 0.000002 cm apart may count as a tie, and it's only tested that
+  those which rounding has put apart do. Which parts a `where` lets through is only tested.
 - **Trimming.** A trim cuts every part that reaches past its edge, and no other. Within a kilometer of
   the root, the crossing that it finds is on the edge, to 0.00001 cm. Turning that into the stub's
   length is only tested.

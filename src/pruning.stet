@@ -150,14 +150,21 @@ fn first_dice(luck: u64, week: Int) -> Rng {
   random.new(source.next())
 }
 
-// Whether the part at `at` is to be cut sooner than the other. A tie goes to the one written first.
+// Two heights can tie only if they're within a hair of the same one.
+spec fn may_tie(a: F64, b: F64) -> Bool {
+  a == b or any middle: F64 {
+    middle - hair <= a <= middle + hair and middle - hair <= b <= middle + hair
+  }
+}
+
+// Whether the part at `at` may be cut sooner than the other. A tie goes to the one written first.
 spec fn Rank.prefers(self, vine: Survey, at: Int, other: Int) -> Bool {
   some(:part(part)) = vine.symbols.get(at) else return false
   some(:part(other_part)) = vine.symbols.get(other) else return false
   (height, other_height) = (vine.places[at].end.y, vine.places[other].end.y)
   match self {
-    :highest => height > other_height or (height == other_height and at < other)
-    :lowest => height < other_height or (height == other_height and at < other)
+    :highest => height > other_height or (may_tie(height, other_height) and at < other)
+    :lowest => height < other_height or (may_tie(height, other_height) and at < other)
     :oldest => part.age > other_part.age or (part.age == other_part.age and at < other)
   }
 }
@@ -174,13 +181,43 @@ fn Rank.first(self, count: Int, vine: Survey, take fitting: List<Int>) -> List<I
 
   if count >= fitting.size { return fitting }
   match self {
-    :highest => fitting.sort_by(at => -vine.places[at].end.y)
-    :lowest => fitting.sort_by(at => vine.places[at].end.y)
+    :highest => {
+      heights = leveled(vine, nth_lowest(vine, fitting, fitting.size - 1 - count))
+      fitting.sort_by(at => -heights[at])
+    }
+    :lowest => {
+      heights = leveled(vine, nth_lowest(vine, fitting, count))
+      fitting.sort_by(at => heights[at])
+    }
     :oldest => fitting.sort_by(at => -vine.part(at).age)
   }
 
   fitting.truncate(count)
   fitting
+}
+
+fn nth_lowest(vine: Survey, fitting: [Int], n: Int) -> F64 {
+  fitting.map(at => vine.places[at].end.y).sorted_by(height => height)[n]
+}
+
+// Each symbol's height. Rounding can leave parts of the same height a hair apart. That matters only
+// at the borderline between those that are cut and those that are spared, so there they're made to
+// tie.
+fn leveled(vine: Survey, borderline: F64) -> List<F64> {
+  claim result.size == vine.places.size
+  claim every at, place in vine.places {
+    every other, other_place in vine.places {
+      (if result[at] > result[other] { place.end.y > other_place.end.y })
+        and (if result[at] == result[other] { may_tie(place.end.y, other_place.end.y) })
+    }
+  }
+
+  claim every at, place in vine.places {
+    if place.end.y.is_finite() { not result[at].is_nan() }
+  }
+
+  (low, high) = (borderline - hair, borderline + hair)
+  vine.places.map(place => if low <= place.end.y <= high { low } else { place.end.y })
 }
 
 // Cuts each stem at the fraction of its length that `exit` gives.

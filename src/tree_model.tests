@@ -185,8 +185,8 @@ fn Space.stub(self, part: Placed) -> F64 {
 
 fn is_ahead(rank: Rank, part: Placed, other: Placed) -> Bool {
   match rank {
-    :highest => part.end.y > other.end.y
-    :lowest => part.end.y < other.end.y
+    :highest => part.end.y > other.end.y + hair
+    :lowest => part.end.y < other.end.y - hair
     :oldest => part.node.age > other.node.age
   }
 }
@@ -307,7 +307,7 @@ fn Model.counts(self) -> Counts {
   }
 }
 
-// What's compared. Numbers have to match exactly, since a rank can turn on the last digit.
+// What's compared. Numbers have to match exactly.
 type Shown = open | close | part(Kind, age: Int, order: Int, List<F64>)
 
 fn Model.shown(self, item: Item) -> List<Shown> {
