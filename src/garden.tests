@@ -93,3 +93,8 @@ test "a mistake in a plan is named, with its place" {
 
   expect complaint("{basics}{text}") == "2:{expected}"
 }
+
+test "a trim's height can't be a percentage" {
+  expect complaint("{basics}plan half week 1: trim to height 50%")
+    == "2:34: this has to be in centimeters, and not a percentage"
+}
