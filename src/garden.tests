@@ -98,3 +98,19 @@ test "a trim's height can't be a percentage" {
   expect complaint("{basics}plan half week 1: trim to height 50%")
     == "2:34: this has to be in centimeters, and not a percentage"
 }
+
+test "a percentage is refused wherever it isn't a formula's or a value's plain number" {
+  words = """
+    trellis 90 by 120 weeks 9 seed 2 start Tip plan p
+    week 3 to 9 every 2 : trim to height 40 week 4 : pinch 2 highest
+    """.words()
+    .list()
+
+  expect complaint(words.join(" ")) == "none"
+  for at, word in words {
+    if word.to_int() is none { continue }
+    expect complaint("{words[..=at].join(" ")}% {words[at + 1..].join(" ")}") != "none"
+  }
+
+  expect parse("{basics}value share = 25%").values == [0.25]
+}
