@@ -37,5 +37,7 @@
   stops the command, with no output but the message.
 - In a formula, numbers that agree to ten digits are equal, and one less the other is 0. A `height` or
   an `across` within a millionth of a centimeter of 0 is 0. So `0.1 + 0.2 = 0.3`, as on paper.
+- In a formula, `50%` is just 0.5, even beside `height`. A trellis's size and a trim's height can't be
+  percentages.
 - A formula may nest 200 deep.
 - The terminal's sketch leaves out leaves.

@@ -126,7 +126,7 @@ fn Draft.has_read(self, word: Str) -> Bool {
 
 fn Draft.dimension(edit self) -> F64 {
   at = @reader.here()
-  size = @reader.decimal()
+  size = @reader.centimeters()
   if size <= 0.0 { fail @error(at, "a trellis's size has to be more than 0") }
   size
 }
@@ -250,7 +250,7 @@ fn Draft.action(edit self) -> Action {
   @reader.demand("to")
   if @reader.eat("trellis") { return :trim_to_trellis }
   if not @reader.eat("height") { fail @reader.expected("`trellis` or `height`") }
-  :trim_to_height(@reader.decimal())
+  :trim_to_height(@reader.centimeters())
 }
 
 // Reads `2 highest Stem where order > 0`. The kind is left out if it's `implied`.

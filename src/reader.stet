@@ -64,6 +64,22 @@ pub fn Reader.kind(edit self) -> Kind {
 
 // Reads a number such as 12, 0.5 or 60%.
 pub fn Reader.decimal(edit self) -> F64 {
+  number = @plain_decimal()
+  if @input.eat("%") { number / 100.0 } else { number }
+}
+
+// A percentage here would be meant as a share of something, and not as part of a centimeter.
+pub fn Reader.centimeters(edit self) -> F64 {
+  start = @here()
+  number = @plain_decimal()
+  if @input.eat("%") {
+    fail @input.error_at(start, "this has to be in centimeters, and not a percentage")
+  }
+
+  number
+}
+
+fn Reader.plain_decimal(edit self) -> F64 {
   start = @here()
   digits = @input.eat_word(number_bytes)
   if digits.is_empty() { fail @expected("a number") }
@@ -71,8 +87,7 @@ pub fn Reader.decimal(edit self) -> F64 {
     fail @input.error_at(start, "`{digits}` isn't a number")
   }
 
-  number = digits.to_float() else fail @input.error_at(start, "this number is too large")
-  if @input.eat("%") { number / 100.0 } else { number }
+  digits.to_float() else fail @input.error_at(start, "this number is too large")
 }
 
 pub fn Reader.whole_number(edit self, least: Int) -> Int {
