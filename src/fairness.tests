@@ -91,7 +91,14 @@ const row_of_tips =
 const pinch_half = "pinch where random(0, 1) < 0.5"
 
 test "an earlier step in the same week doesn't change which tips a random pinch takes" {
-  earlier = each("cut Leaf", "cut Flower", "trim to trellis", "pinch where twin = 0")
+  earlier = each(
+    "cut Leaf",
+    "cut Flower",
+    "trim to trellis",
+    "pinch where twin = 0",
+    "{pinch_half} and twin = 0",
+  )
+
   expect right_shoot(row_of_tips, "week 1: {earlier} week 1: {pinch_half}", 1)
     == right_shoot(row_of_tips, "week 1: {pinch_half}", 1)
 }
