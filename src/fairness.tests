@@ -38,11 +38,25 @@ data Plans { gentle: Text = "", harsh: Text = "" }
 
 fn pick(choices: [Text], edit dice: Rng) -> Text { choices[dice.below(choices.size)] }
 
+// The ways to say that a part is on one shoot, and meets the condition.
+fn on_shoot(twin: Int, condition: Str, edit dice: Rng) -> Text {
+  ways: List<Text> = [
+    "twin = {twin} and {condition}",
+    "{condition} and twin = {twin}",
+    "({condition} and age >= 0) and twin = {twin}",
+    "{condition} and twin = {twin} or twin = 3",
+    "not (not {condition} or twin != {twin})",
+  ]
+
+  pick(ways, edit dice)
+}
+
 fn Plans.add_step(edit self, edit dice: Rng) {
   week = "\nweek {pick(schedules, edit dice)}:"
   rank = pick(ranks, edit dice)
   kind = [Kind.tip, :tip, :bud, :bud, :stem, :leaf, :flower][dice.below(7)].title
   condition = pick(conditions, edit dice)
+  (left, right) = (on_shoot(1, condition, edit dice), on_shoot(2, condition, edit dice))
   match dice.below(6) {
     0 => {
       step = "{week} trim to {pick(["trellis", "height 25"], edit dice)}"
@@ -50,15 +64,15 @@ fn Plans.add_step(edit self, edit dice: Rng) {
       @harsh.add(step)
     }
     1 => {
-      step = "{week} cut {rank} {kind} where twin = 2 and {condition}"
+      step = "{week} cut {rank} {kind} where {right}"
       @gentle.add(step)
       @harsh.add(step)
     }
     2 => {
-      @gentle.add("{week} cut {kind} where twin = 2 and {condition}")
+      @gentle.add("{week} cut {kind} where {right}")
       @harsh.add("{week} cut {kind} where {condition}")
     }
-    else => @harsh.add("{week} cut {rank} {kind} where twin = 1 and {condition}")
+    else => @harsh.add("{week} cut {rank} {kind} where {left}")
   }
 }
 
