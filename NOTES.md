@@ -19,9 +19,10 @@
 - A part has age 0 in the week that it appears. Rules read last week's plant, so they first see it at
   age 0, and a cut in that same later week sees it at age 1.
 - A cut can still change another shoot through signals, which may change the chances that it tries.
-- A `random` in a step's `where` is rolled by each part that's asked, and a later step of that week gets
-  that part's next roll. `and` and `or` stop once they know the answer, so `order = 1 and random(0, 1) <
-  0.5` uses a roll only of the parts of order 1, and the other way round uses one of every part.
+- Each part rolls its own `random` in a step's `where`, and a later step of that week gets its next
+  roll. The roll isn't used up if the tests without `random` settle the answer, in whatever order
+  they're written. So `random(0, 1) < 0.5 and order = 1` uses a roll only of the parts of order 1.
+- `and` and `or` stop once they know the answer.
 - `-> nothing` drops just that part, and what was above it moves down. Only a cut takes what's beyond.
 - An angle is from straight up, so turning one stem moves what's beyond it, but doesn't turn it.
 - The trellis's edges belong to it, to within a millionth of a centimeter. Below the root is beyond it.

@@ -119,8 +119,21 @@ test "an earlier step in the same week doesn't change which tips a random pinch 
 
 test "a tip that one random pinch spares takes a new chance in the next" {
   second_week = each(1, 2)
-  weeks = right_shoot(row_of_tips, "week 1: {pinch_half} week {second_week}: {pinch_half}", 1)
+  first = each(
+    "{pinch_half}",
+    "{pinch_half} and twin = 2",
+    "{pinch_half} or twin = 0",
+    "pinch where not (random(0, 1) < 0.5 and twin = 2)",
+    "pinch where twin = 0 or (twin = 2 and random(0, 1) < 0.5)",
+  )
+
+  weeks = right_shoot(row_of_tips, "week 1: {first} week {second_week}: {pinch_half}", 1)
   expect 210 <= weeks[2].size <= 290
+}
+
+test "a test that a roll has skipped can't stop the season" {
+  steps = "week 1: pinch where random(0, 1) < length and 1 / length > 2"
+  expect right_shoot(row_of_tips, steps, 1)[1].size == 1000
 }
 
 test "a part's luck in a cut is apart from its luck in growing" {

@@ -22,9 +22,9 @@ pub fn Schedule.includes(self, week: Int) -> Bool {
   @first <= week <= @last and (week - @first) % @interval == 0
 }
 
-// The dice for one week's cuts. Each part has its own, which move on only when a step rolls for
-// that part. If they went by a step's place in the plan, one more step would change every shoot's
-// luck.
+// The dice for one week's cuts. Each part has its own, which move on only when a roll decides
+// something about that part. If they went by a step's place in the plan, one more step would change
+// every shoot's luck.
 pub data Dice { rolled: Map<u64, Rng> = Map() }  // by the part's luck
 
 pub fn Step.carry_out(self, scene: Scene, edit dice: Dice) -> Pruned uses nothing {
@@ -134,9 +134,31 @@ fn Dice.test(edit self, condition: Condition, scene: Scene, at: Int) -> Bool {
   var own = copy before
   holds = condition.holds(scene, at, edit own)
 
-  // Most conditions roll nothing, and then there's nothing to keep.
-  if next_roll(own) != next_roll(before) { @rolled[luck] = own }
+  // A roll is used up only if it mattered. Otherwise a step that's about other shoots would change
+  // this one's luck, just by having its `random` first.
+  if next_roll(own) != next_roll(before) and could_be(not holds, condition, scene, at) {
+    @rolled[luck] = own
+  }
+
   holds
+}
+
+// Whether the tests that leave nothing to chance allow the condition to have this answer.
+fn could_be(answer: Bool, condition: Condition, scene: Scene, at: Int) -> Bool {
+  match condition {
+    :opposite(inner) => could_be(not answer, inner, scene, at)
+    :all_of(tests) if answer => tests.all(each => could_be(answer, each, scene, at))
+    :any_of(tests) if not answer => tests.all(each => could_be(answer, each, scene, at))
+    :all_of(tests) | :any_of(tests) => tests.any(each => could_be(answer, each, scene, at))
+    :compare(_, _, _) | :is_kind(_, _) | :outside(_) => {
+      unrolled = random.new(0)
+      var dice = copy unrolled
+
+      // The step itself may have skipped this test, so one that has no answer isn't a mistake.
+      holds = condition.holds(scene, at, edit dice) catch _ { return true }
+      holds == answer or next_roll(dice) != next_roll(unrolled)
+    }
+  }
 }
 
 fn next_roll(dice: Rng) -> u64 {
