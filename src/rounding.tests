@@ -144,3 +144,7 @@ test "ranks go by the heights on paper, and then by the order of writing" (seed:
     expect outcome("weeks 1 start {start} plan p week 1: pinch {count} {rank}") == expected
   }
 }
+
+test "a short vine isn't too long to measure, however far its angle has run on" {
+  expect outcome("weeks 60 start Tip(angle = 10) rule Tip -> self(angle = -2 * angle)") == "T"
+}
