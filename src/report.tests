@@ -67,3 +67,21 @@ test "a diary counts and draws each week after its cuts, and sketches the last" 
   expect last_rows(made, 20)
     == weeks.map(week => counted_row("{week.number}", setup, week.vine, week.cuts))
 }
+
+type Degrees = Int where 0 <= it < 360
+type Doublings = Int where 0 <= it <= 70
+
+fn grown_at(angle: F64) -> Report {
+  setting = "angle = {angle.without_exponent()}"
+  text = "trellis 90 by 120 weeks 0 start Stem(length = 70, {setting}) Leaf({setting})"
+  comparison(garden.parse(text), 1, true)
+}
+
+test "whole turns change nothing that's counted or drawn" (degrees: Degrees, doublings: Doublings) {
+  sign = each(1.0, -1.0)
+  var remainder: Int = degrees
+  for _ in 0..doublings { remainder = 2 * remainder % 360 }
+  made = grown_at(sign * F64(degrees).ldexp(doublings))
+  expect made == grown_at(sign * F64(remainder))
+  expect made.svg is some(svg) and svg.contains("rotate({(sign * F64(remainder)).to_fixed(0)})")
+}
