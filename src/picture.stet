@@ -115,7 +115,7 @@ fn part_shape(part: Part, place: Place, frame: Trellis, shared_view: View) -> Ht
   }
 
   foot = shared_view.project(place.foot, size)
-  placing = "translate({pixels(foot.x)} {pixels(foot.y)}) rotate({part.angle.to_fixed(0)})"
+  placing = "translate({pixels(foot.x)} {pixels(foot.y)}) rotate({part.heading().to_fixed(0)})"
   "<g class=\"{part.kind.name}\" transform=\"{placing}\">{shape}</g>\n"
 }
 

@@ -18,6 +18,9 @@ pub data Part {
   luck: u64 = 0,           // the seed of this part's own chances
 }
 
+// The angle without its whole turns, which a rule can pile up until no sine can be taken.
+pub fn Part.heading(self) -> F64 { @angle % 360.0 }
+
 pub type Symbol = part(Part) | open | close
 
 pub type Plant = List<Symbol>

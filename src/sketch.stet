@@ -67,7 +67,7 @@ fn Canvas.draw_trellis(edit self, frame: Trellis) {
 fn Canvas.draw_vine(edit self, vine: Survey) {
   for at, symbol in vine.symbols {
     if symbol is :part(part) and part.kind is :stem {
-      @line(vine.places[at].foot, vine.places[at].end, stroke(part.angle))
+      @line(vine.places[at].foot, vine.places[at].end, stroke(part.heading()))
     }
   }
 

@@ -50,8 +50,8 @@ pub spec fn is_in_place(symbols: [Symbol], places: [Place], at: Int) -> Bool {
 // Where a part ends.
 fn reach(foot: Point, part: Part) -> Point {
   Point {
-    x: foot.x + part.length * part.angle.to_radians().sin(),
-    y: foot.y + part.length * part.angle.to_radians().cos(),
+    x: foot.x + part.length * part.heading().to_radians().sin(),
+    y: foot.y + part.length * part.heading().to_radians().cos(),
   }
 }
 

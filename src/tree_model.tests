@@ -50,7 +50,7 @@ fn Model.place(edit self, shoot: [Item], bearer: Int?, order: Int) {
       :branch(inside) => @place(inside, below, order + 1)
       :node(node) => {
         foot = if below is some(id) { @part(id).end } else { Spot { x: 0.0, y: 0.0 } }
-        turn = node.angle.to_radians()
+        turn = (node.angle % 360.0).to_radians()
         end = Spot { x: foot.x + node.length * turn.sin(), y: foot.y + node.length * turn.cos() }
         done += 1
         @placed[node.id] = Placed {
