@@ -49,10 +49,8 @@ pub spec fn is_in_place(symbols: [Symbol], places: [Place], at: Int) -> Bool {
 
 // Where a part ends.
 fn reach(foot: Point, part: Part) -> Point {
-  Point {
-    x: foot.x + part.length * part.heading().to_radians().sin(),
-    y: foot.y + part.length * part.heading().to_radians().cos(),
-  }
+  turn = part.heading().to_radians()
+  Point { x: foot.x + part.length * turn.sin(), y: foot.y + part.length * turn.cos() }
 }
 
 // The stems' lengths add up to more than a number can hold.
