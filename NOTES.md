@@ -6,22 +6,32 @@
   counted apart too?
 - The spec sets no limit on a plant's size, so there is none. Rules that double the plant every week
   take 6 GB by week 23, and soon all the memory there is. Should the command stop sooner?
+- A stem that runs along a line of cover's grid counts in the cells to its right, or above it. An
+  upright main stem always does, so two plans that are mirror images can differ by as much as 10 points
+  of cover. Should such a stem count on both sides, or on neither?
+- A part has one run of rolls for all of a week's signals and rules. If a cut elsewhere makes it try one
+  more chance, its later rolls shift even when that chance misses. Averages over `--runs` aren't biased,
+  but one seed's plans can differ by luck. Should each rule have its own rolls? Every seed would then
+  grow a different plant than it does today.
+- `cut 2 lowest Stem where order = 1` picks the two lowest stems even if both are on one shoot, and then
+  takes off just that shoot. Should it go on to the next shoot?
 
 ## What must always hold
 1. Every part grows from last week's plant. None sees what another became this week.
 2. A part's neighbors are the next parts down and up its stem, whatever side branches lie between.
 3. A cut removes exactly what's beyond it. The rest of the plant stays as it was, where it was.
 4. The same seed grows the same plant.
-5. Plans are compared fairly: a cut on one shoot doesn't change the luck of another.
+5. Plans are compared fairly: a cut on one shoot doesn't change the luck of another, unless it changes
+   which chances and `random`s that one tries.
 6. The counts are true of the plant that's drawn.
 
 ## Other rules
 - A part has age 0 in the week that it appears. Rules read last week's plant, so they first see it at
   age 0, and a cut in that same later week sees it at age 1.
-- A cut can still change another shoot through signals, which may change the chances that it tries.
 - Each part rolls its own `random` in a step's `where`, and a later step of that week gets its next
   roll. The roll isn't used up if the tests without `random` settle the answer, in whatever order
   they're written. So `random(0, 1) < 0.5 and order = 1` uses a roll only of the parts of order 1.
+  But `random(0, 1) < 0.5 * order` uses one of every part, even on the main stem.
 - `and` and `or` stop once they know the answer.
 - `-> nothing` drops just that part, and what was above it moves down. Only a cut takes what's beyond.
 - An angle is from straight up, so turning one stem moves what's beyond it, but doesn't turn it.

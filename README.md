@@ -107,10 +107,10 @@ Proved, for every plant, with where each proof stops:
   left is on the part that bore it, of the same `order`, and exactly where it was. The step counts the
   cuts that aren't beyond another.
 - **Choosing parts.** `pinch` and `cut` choose only parts of their kind, and with no `where`, they
-  choose among all of those. They cut all that fit, or just as many as were asked for if there are
-  more, and then spare none that's higher, lower or older than one they cut. A tie goes to the part
-  that's written first. Heights up to 0.000002 cm apart may count as a tie, and it's only tested that
-  those which rounding has put apart do. Which parts a `where` lets through is only tested.
+  choose among all of those. They choose all that fit, or just as many as were asked for if there are
+  more, and then pass over none that's higher, lower or older than one they chose. A tie goes to the
+  part that's written first, and heights within 0.000002 cm may count as tied. It's only tested that
+  rounding never breaks a tie, and which parts a `where` lets through.
 - **Trimming.** A trim cuts every part that reaches past its edge, and no other. Within a kilometer of
   the root, the crossing that it finds is on the edge, to 0.00001 cm. Turning that into the stub's
   length is only tested.
@@ -129,7 +129,10 @@ Only tested:
 - Whole seasons. Generated gardens, with their own rules, angles, trims, ranks and repeating steps, are
   compared each week with a separate model, part by part and in every count. The model has no luck, so
   chances and `random` are tested by how often they come up.
-- That a cut on one shoot doesn't change another's luck, under generated rules and plans.
+- That rounding doesn't decide a comparison, a chance or a rank. Generated sums and shoots are checked
+  against exact arithmetic.
+- That a cut on one shoot doesn't change another's luck, under generated rules and plans. No signal
+  passes between the shoots in those tests, and one that does can change it (see NOTES.md).
 - That drawings put each part in its place, and that each drawing and row is of the plan, week and seed
   that it names. The SVG is checked as text, and not in a browser.
 - Reading the file, formulas, averages, and that the rest of the program doesn't crash.
