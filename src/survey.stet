@@ -88,6 +88,8 @@ fn lay_out(symbols: Plant, below: [Int?]) -> List<Place> {
   var places = List<Place>(), order = 0
   for at, symbol in symbols {
     invariant places.size == at and depth(symbols[..at]) == order
+
+    // A part's bearer comes before it, and so is already in its place.
     invariant every done in 0..at { is_in_place(symbols, places, done) }
 
     foot = if below[at] is some(bearer) { places[bearer].end } else { root }
