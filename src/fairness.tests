@@ -140,3 +140,26 @@ test "a part's luck in a cut is apart from its luck in growing" {
   text = "{row_of_tips} rule Tip when week = 1 chance 50% -> nothing"
   expect 210 <= right_shoot(text, "week 1: {pinch_half}", 1)[1].size <= 290
 }
+
+fn flowers(text: Str, seed: u64) -> List<Int> {
+  setup = garden.parse(text)
+  setup.plans.map(plan => {
+    vine = season.run(setup, plan, seed, _ => {}).vine
+    vine.symbols.count(symbol => symbol is :part(Part { kind: :flower, .. }))
+  })
+}
+
+test "a pinch that makes a bud try one more chance doesn't change its flowers" {
+  text = """
+    trellis 60 by 60 weeks 10
+    start Stem(length = 10) [Bud] Tip
+    rule Bud when below.above is nothing chance 0% -> Tip
+    rule Bud chance 50% -> [Flower] self
+    plan pinched week 1: pinch
+    """
+
+  for seed in 1..=100 {
+    counted = flowers(text, u64(seed))
+    expect counted[1] == counted[0]
+  }
+}
