@@ -80,7 +80,7 @@ fn Plans.add_step(edit self, edit dice: Rng) {
 fn right_shoot(text: Str, steps: Str, seed: u64) -> List<List<Part>> {
   setup = garden.parse("{text}\nplan p {steps}")
   var weeks = List<List<Part>>()
-  _ = season.run(setup, setup.plans[1], seed, week => {
+  _ = season.run(setup, setup.plans[setup.plans.size - 1], seed, week => {
     weeks.push(week.vine.symbols.filter_map(symbol => {
       if symbol is :part(part) and part.values[0] == 2.0 { some(part) } else { none }
     }))
@@ -162,4 +162,96 @@ test "a pinch that makes a bud try one more chance doesn't change its flowers" {
     counted = flowers(text, u64(seed))
     expect counted[1] == counted[0]
   }
+}
+
+// News of a cut to the main stem's top spreads up the side shoot, as `alarm`.
+const watchful = """
+  trellis 50 by 40
+  weeks 6
+  value twin = 0
+  signal alarm = if twin = 0 and order = 0 and above is nothing then 1 else below.alarm
+  start Stem(length = 5) [Stem(twin = 2, length = 5) [Bud(twin = 2)] Tip(twin = 2)] Bud(twin = 1)
+  """
+
+const luck_of_its_own = "signal auxin = if self is Tip then random(0.8, 1) else 0.6 * above.auxin"
+
+// The same signal or rule, with rolls that only an alarmed part tries, and that decide nothing.
+fn with_idle_rolls(line: Str, edit dice: Rng) -> Text {
+  zero = "(if alarm > 0 then random(0, 0) else 0)"
+  var text: Text = line
+  for (word, idle) in [
+    ("random(", "random({zero} + "),
+    ("chance ", "chance {zero} + "),
+    ("length = ", "length = {zero} + "),
+    ("when ", "when alarm > 0 and random(0, 1) > 2 or "),
+    ("when ", "when not (alarm = 0 or random(0, 1) < 2) or "),
+  ] {
+    if dice.chance(0.3) { text = text.replace(word, idle) }
+  }
+
+  kind = Kind.all[dice.below(Kind.all.size)].title
+  if dice.chance(0.3) {
+    text.add("\nrule {kind} when alarm > 0 chance 0% -> nothing")
+  }
+
+  text
+}
+
+test "rolls that a cut makes a part try change nothing that it rolls or grows" (seed: u64) {
+  var dice = random.new(seed)
+  var text = "{watchful}\n{with_idle_rolls(luck_of_its_own, edit dice)}"
+  for rule in rules {
+    if dice.chance(0.7) { text.add("\n{with_idle_rolls(rule, edit dice)}") }
+  }
+
+  var alarmed = right_shoot(text, "week {dice.between(1, 3)}: cut Bud where twin = 1", seed)
+  for edit week in alarmed {
+    for edit part in week { part.values[1] = 0.0 }
+  }
+
+  expect alarmed == right_shoot(text, "", seed)
+}
+
+test "any two rolls are independent, wherever they're written" {
+  // Each rule takes a quarter of the buds, and `d` and `e` say which it was.
+  roll = "random(0, 1)"
+  text = """
+    trellis 9 by 9 weeks 2 value twin = 2
+    signal a = {roll}
+    signal b = if {roll} < 0.5 then {roll} else 0.25 + 0.5 * {roll}
+    value c = 0 value d = 0 value e = 0 value f = 0
+    start {"Bud(c = {roll}) ".repeat(4000)}
+    rule Bud when {roll} < 0.5 chance 50% -> Leaf(d = 0, e = 0, f = {roll}) Leaf(f = {roll})
+    rule Bud chance 1 / 3 -> Leaf(d = 0, e = 1, f = {roll}) Leaf(f = {roll})
+    rule Bud chance {roll} -> Leaf(d = 1, e = 0, f = {roll}) Leaf(f = {roll})
+    rule Bud -> Leaf(d = 1, e = 1, f = {roll}) Leaf(f = {roll})
+    """
+
+  // For each bud: its first leaf's numbers, the other's `f`, and what both roll for `a` next week.
+  weeks = right_shoot(text, "", 1)
+  tosses = List.filled_by(4000, bud => {
+    (first, second) = (2 * bud, 2 * bud + 1)
+    others = [weeks[1][second].values[6], weeks[2][first].values[1], weeks[2][second].values[1]]
+    (weeks[1][first].values[1..] + others).map(number => number < 0.5)
+  })
+
+  for later in 0..tosses[0].size {
+    expect 1870 < tosses.count(toss => toss[later]) < 2130
+    for earlier in 0..later {
+      expect 1870 < tosses.count(toss => toss[earlier] == toss[later]) < 2130
+    }
+  }
+}
+
+test "a seed's plant stays the same when the file gains what its parts never roll" (seed: u64) {
+  growing = rules[2..5].join("\n")
+  plain = right_shoot("{twins}\n{growing}", "", seed)
+  extra = each(
+    "# a comment",
+    "plan other week 1: pinch where random(0, 1) < 0.5",
+    "rule Flower chance random(0, 1) -> Leaf",
+    "rule Tip when age > 99 -> Stem(length = 1) Tip",
+  )
+
+  expect right_shoot("{extra}\n{twins}\n{growing}", "", seed) == plain
 }
