@@ -9,10 +9,6 @@
 - A stem that runs along a line of cover's grid counts in the cells to its right, or above it. An
   upright main stem always does, so two plans that are mirror images can differ by as much as 10 points
   of cover. Should such a stem count on both sides, or on neither?
-- A part has one run of rolls for all of a week's signals and rules. If a cut elsewhere makes it try one
-  more chance, its later rolls shift even when that chance misses. Averages over `--runs` aren't biased,
-  but one seed's plans can differ by luck. Should each rule have its own rolls? Every seed would then
-  grow a different plant than it does today.
 - `cut 2 lowest Stem where order = 1` picks the two lowest stems even if both are on one shoot, and then
   takes off just that shoot. Should it go on to the next shoot?
 
@@ -21,13 +17,16 @@
 2. A part's neighbors are the next parts down and up its stem, whatever side branches lie between.
 3. A cut removes exactly what's beyond it. The rest of the plant stays as it was, where it was.
 4. The same seed grows the same plant.
-5. Plans are compared fairly: a cut on one shoot doesn't change the luck of another, unless it changes
-   which chances and `random`s that one tries.
+5. Plans are compared fairly: a cut on one shoot doesn't change the luck that another grows by. What a
+   `chance` or a `random` in a rule or a signal rolls for a part doesn't depend on which others the part
+   tried, and nor does the luck of the parts that it grows. Separate rolls are independent.
 6. The counts are true of the plant that's drawn.
 
 ## Other rules
 - A part has age 0 in the week that it appears. Rules read last week's plant, so they first see it at
   age 0, and a cut in that same later week sees it at age 1.
+- Adding a `chance` or a `random` changes the rolls of those written after it: in the signals, in the
+  start, or in the rules for the same kind of part. Adding a plan changes none.
 - Each part rolls its own `random` in a step's `where`, and a later step of that week gets its next
   roll. The roll isn't used up if the tests without `random` settle the answer, in whatever order
   they're written. So `random(0, 1) < 0.5 and order = 1` uses a roll only of the parts of order 1.

@@ -11,11 +11,11 @@ fills the trellis.
 lucky, so `--runs` averages over many:
 
     Mean (least-most) of seeds 1 to 100
-    plan                  tips      flowers  shoots beyond       cover %       cuts
-    unpruned         1.0 (1-1)    4.8 (1-9)      1.0 (1-1)  12.3 (10-15)  0.0 (0-0)
-    pinch-once       3.0 (3-3)  11.2 (4-19)      2.3 (1-3)  31.6 (23-40)  1.0 (1-1)
-    pinch-twice     7.5 (4-10)   8.2 (3-17)      3.0 (1-5)  39.2 (18-53)  4.0 (3-4)
-    pinch-and-trim   4.1 (1-7)  11.5 (6-18)      0.0 (0-0)  39.1 (24-51)  6.1 (4-8)
+    plan                  tips      flowers  shoots beyond       cover %        cuts
+    unpruned         1.0 (1-1)    5.3 (1-9)      1.0 (1-1)  12.4 (10-16)   0.0 (0-0)
+    pinch-once       3.0 (3-3)  11.1 (6-17)      2.3 (1-3)  31.7 (23-39)   1.0 (1-1)
+    pinch-twice     7.3 (3-11)   8.6 (3-15)      2.9 (1-5)  38.7 (25-50)   4.0 (4-4)
+    pinch-and-trim   4.1 (1-8)  10.9 (5-21)      0.0 (0-0)  38.9 (22-50)  6.1 (4-10)
 
 A *shoot* is the main stem or one side branch, and is *beyond* if any of it is off the trellis.
 *Cover* divides the trellis into 10 by 10 cells, and counts those that a stem runs through.
@@ -90,6 +90,15 @@ order written, and each sees the plant as the one before left it.
 | `cut Flower`, `cut 1 lowest Stem where height > 40` | parts of any kind, at their foot |
 | `trim to trellis`, `trim to height 60` | the rest of each stem, from just where it crosses the edge |
 
+### Luck
+Plans are compared on the same luck. Every part has its own roll, each week, for each `chance` and
+`random` in the rules and signals, whichever others it tries. So a cut on one shoot doesn't change the
+luck that another grows by.
+
+The one limit is that a plan's `random`s share a part's rolls for the week, and take them in turn. So
+if two steps use `random` in one week, or one step uses it twice, the first can change what the second
+rolls.
+
 ## What's proved, and what's tested
 Proved, for every plant, with where each proof stops:
 - **Brackets.** Whatever the file says, a plant's brackets stay balanced through all growing and
@@ -131,8 +140,8 @@ Only tested:
   chances and `random` are tested by how often they come up.
 - That rounding doesn't decide a comparison, a chance or a rank. Generated sums and shoots are checked
   against exact arithmetic.
-- That a cut on one shoot doesn't change another's luck, under generated rules and plans. No signal
-  passes between the shoots in those tests, and one that does can change it (see NOTES.md).
+- That a cut on one shoot doesn't change another's luck, under generated rules and plans, even if a
+  signal from the cut makes it try more rolls. That separate rolls are independent.
 - That drawings put each part in its place, and that each drawing and row is of the plan, week and seed
   that it names. The SVG is checked as text, and not in a browser.
 - Reading the file, formulas, averages, and that the rest of the program doesn't crash.

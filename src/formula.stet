@@ -1,5 +1,4 @@
 // The formulas in rules, signals and cuts, and what they come to for one part of a plant.
-import random { Rng }
 import ./plant { Kind }
 import ./survey { Survey }
 import ./trellis { Trellis, hair }
@@ -10,7 +9,7 @@ pub type Direction = above | below
 pub type Route = List<Direction>
 
 pub type Measure = age | length | angle | height | across | order
-pub type Function = min | max | random
+pub type Function = min | max
 
 pub table Operator | sign: Str {
   plus             | "+"
@@ -36,6 +35,7 @@ pub type Number =
   | value(Route, slot: Int)
   | chain(Number, List<(Operator, Number)>)  // worked out from left to right
   | call(Function, Number, Number)
+  | random(roll: Int, Number, Number)  // `roll` is its number, as in luck.stet
   | choice(Condition, Number, Number)
 
 pub type Condition =
@@ -59,8 +59,9 @@ pub table Problem | message: Str {
 // A problem, with the line of the garden file that it's in.
 pub data Fault { line: Int, problem: Problem }
 
-// What the formula comes to for the part at `at`.
-pub fn Number.evaluate(self, scene: Scene, at: Int, edit dice: Rng) -> F64 {
+// What the formula comes to for the part at `at`. `dice` gives the roll for the `random` with a
+// number.
+pub fn Number.evaluate(self, scene: Scene, at: Int, dice: fn(Int) -> F64) -> F64 {
   match self {
     :constant(number) => number
     :week => F64(scene.week)
@@ -70,41 +71,45 @@ pub fn Number.evaluate(self, scene: Scene, at: Int, edit dice: Rng) -> F64 {
     :value(route, slot) =>
       scene.follow(at, route).map(to => scene.survey.part(to).values[slot]) else 0.0
     :chain(first, rest) => {
-      var total = first.evaluate(scene, at, edit dice)
+      var total = first.evaluate(scene, at, dice)
       for (operator, next) in rest {
-        total = operator.apply(total, next.evaluate(scene, at, edit dice))
+        total = operator.apply(total, next.evaluate(scene, at, dice))
       }
 
       total
     }
     :call(function, first, second) => {
-      a = first.evaluate(scene, at, edit dice)
-      b = second.evaluate(scene, at, edit dice)
+      a = first.evaluate(scene, at, dice)
+      b = second.evaluate(scene, at, dice)
       match function {
         :min => min(a, b)
         :max => max(a, b)
-        :random => finite(a + (b - a) * dice.float())
       }
     }
+    :random(roll, first, second) => {
+      a = first.evaluate(scene, at, dice)
+      b = second.evaluate(scene, at, dice)
+      finite(a + (b - a) * dice(roll))
+    }
     :choice(condition, yes, no) => {
-      if condition.holds(scene, at, edit dice) { return yes.evaluate(scene, at, edit dice) }
-      no.evaluate(scene, at, edit dice)
+      if condition.holds(scene, at, dice) { return yes.evaluate(scene, at, dice) }
+      no.evaluate(scene, at, dice)
     }
   }
 }
 
-pub fn Condition.holds(self, scene: Scene, at: Int, edit dice: Rng) -> Bool {
+pub fn Condition.holds(self, scene: Scene, at: Int, dice: fn(Int) -> F64) -> Bool {
   match self {
     :compare(first, comparison, second) => {
-      a = first.evaluate(scene, at, edit dice)
-      comparison.holds(a, second.evaluate(scene, at, edit dice))
+      a = first.evaluate(scene, at, dice)
+      comparison.holds(a, second.evaluate(scene, at, dice))
     }
     :is_kind(route, kind) => scene.follow(at, route).map(to => scene.survey.part(to).kind) == kind
     :outside(route) =>
       scene.follow(at, route) is some(to) and scene.survey.places[to].is_beyond(scene.trellis)
-    :opposite(condition) => not condition.holds(scene, at, edit dice)
-    :all_of(conditions) => conditions.all(each => each.holds(scene, at, edit dice))
-    :any_of(conditions) => conditions.any(each => each.holds(scene, at, edit dice))
+    :opposite(condition) => not condition.holds(scene, at, dice)
+    :all_of(conditions) => conditions.all(each => each.holds(scene, at, dice))
+    :any_of(conditions) => conditions.any(each => each.holds(scene, at, dice))
   }
 }
 

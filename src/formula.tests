@@ -5,8 +5,7 @@ const low = Trellis { width: 100.0, height: 15.0 }
 // These look from the bud of S[SB][L]ST.
 fn value_of(number: Number) -> F64 {
   vine = Survey(spelled("S[SB][L]ST"))
-  var dice = random.new(1)
-  number.evaluate(Scene { survey: vine, trellis: low, week: 7 }, 3, edit dice)
+  number.evaluate(Scene { survey: vine, trellis: low, week: 7 }, 3, _ => 0.5)
 }
 
 fn is_true(condition: Condition) -> Bool {
@@ -30,6 +29,6 @@ test "arithmetic that has no answer fails" {
   expect value_of(:chain(:week, [(:over, :constant(0.0))])) fails :divided_by_zero
   expect value_of(:chain(:week, [(:times, :constant(F64.max_value()))])) fails :too_large
   expect value_of(
-    :call(:random, :constant(-F64.max_value()), :constant(F64.max_value()))
+    :random(0, :constant(-F64.max_value()), :constant(F64.max_value()))
   ) fails :too_large
 }

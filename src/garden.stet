@@ -80,6 +80,7 @@ fn Draft.statement(edit self) {
   word = @reader.next_word()
   if @has_read(word) { fail @error(at, "`{word}` is given twice") }
 
+  @reader.topic = word
   if @reader.eat("trellis") {
     width = @dimension()
     @reader.demand("by")
@@ -145,8 +146,13 @@ fn Draft.declaration(edit self) -> Int {
 
 fn Draft.rule(edit self, line: Int) -> Rule {
   var rule = Rule { line, kind: @reader.kind(), replacement: Replacement([]) }
+  @reader.topic = rule.kind.title
   if @reader.eat("when") { rule.condition = @reader.condition() }
-  if @reader.eat("chance") { rule.chance = @reader.number() }
+  if @reader.eat("chance") {
+    rule.chance = @reader.number()
+    rule.roll = @reader.next_roll()
+  }
+
   @reader.demand("->")
   if not @reader.eat("nothing") { rule.replacement = @replacement(rule.kind) }
   rule

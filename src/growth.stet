@@ -1,7 +1,7 @@
 // Rewrites a plant by the gardener's rules.
-import random { Rng }
 import ./brackets { depth, is_balanced }
 import ./formula { Condition, Fault, Number, Problem, Scene }
+import ./luck { Luck }
 import ./plant { Kind, Part, Plant, Symbol }
 
 pub type Field = length | angle | value(slot: Int)
@@ -40,6 +40,7 @@ pub data Rule {
   kind: Kind,
   condition: Condition? = none,
   chance: Number? = none,
+  roll: Int = 0,  // the chance's number, as in luck.stet
   replacement: Replacement,
 }
 
@@ -78,20 +79,19 @@ fn Rules.successor(self, scene: Scene, at: Int) -> Plant {
 
   :part(part) = scene.survey.symbols[at] else return [scene.survey.symbols[at]]
 
-  // Each part rolls its own dice. With one generator for the whole plant, a cut would change the
-  // luck of every part after it, and two plans would differ by more than their cuts.
-  var dice = random.stream(part.luck, scene.week)
-
+  luck = Luck(part.luck, scene.week)
   var older = Part { ..part, age: part.age + 1 }
   for signal in @signals {
-    older.values[signal.slot] = signal.level.evaluate(scene, at, edit dice) catch problem {
+    level = signal.level.evaluate(scene, at, roll => luck.signals.roll(roll)) catch problem {
       fail Fault { line: signal.line, problem }
     }
+
+    older.values[signal.slot] = level
   }
 
   for rule in @rules {
     if rule.kind != part.kind { continue }
-    grown = rule.apply(older, scene, at, edit dice) catch problem {
+    grown = rule.apply(older, scene, at, luck) catch problem {
       fail Fault { line: rule.line, problem }
     }
 
@@ -102,19 +102,23 @@ fn Rules.successor(self, scene: Scene, at: Int) -> Plant {
 }
 
 // Returns none if the rule's condition doesn't hold, or its chance doesn't come up.
-fn Rule.apply(self, older: Part, scene: Scene, at: Int, edit dice: Rng) -> Plant? {
-  if @condition is some(condition) and not condition.holds(scene, at, edit dice) { return none }
-  if @chance is some(odds) {
-    chance = odds.evaluate(scene, at, edit dice)
-    if chance < 0.0 or formula.difference(chance, 1.0) > 0.0 { fail Problem.bad_chance }
-    if dice.float() >= chance { return none }
+fn Rule.apply(self, older: Part, scene: Scene, at: Int, luck: Luck) -> Plant? {
+  if @condition is some(condition)
+      and not condition.holds(scene, at, roll => luck.rules.roll(roll)) {
+    return none
   }
 
-  @replacement.sprout(older, scene, at, edit dice)
+  if @chance is some(odds) {
+    chance = odds.evaluate(scene, at, roll => luck.rules.roll(roll))
+    if chance < 0.0 or formula.difference(chance, 1.0) > 0.0 { fail Problem.bad_chance }
+    if luck.rules.roll(@roll) >= chance { return none }
+  }
+
+  @replacement.sprout(older, scene, at, luck)
 }
 
 // Makes the parts that the pieces describe. New ones inherit the parent's angle and values.
-pub fn Replacement.sprout(self, parent: Part, scene: Scene, at: Int, edit dice: Rng) -> Plant {
+pub fn Replacement.sprout(self, parent: Part, scene: Scene, at: Int, luck: Luck) -> Plant {
   claim if succeeds { is_balanced(result) }
 
   var symbols: Plant = []
@@ -124,10 +128,11 @@ pub fn Replacement.sprout(self, parent: Part, scene: Scene, at: Int, edit dice: 
     symbols.push(match piece {
       :open => :open
       :close => :close
-      :same(settings) => :part(adjusted(parent, settings, scene, at, edit dice))
+      :same(settings) => :part(adjusted(parent, settings, scene, at, luck))
       :fresh(kind, settings) => {
-        child = Part { kind, angle: parent.angle, values: parent.values, luck: dice.next() }
-        :part(adjusted(child, settings, scene, at, edit dice))
+        seed = luck.offspring.new_seed(done)
+        child = Part { kind, angle: parent.angle, values: parent.values, luck: seed }
+        :part(adjusted(child, settings, scene, at, luck))
       }
     })
   }
@@ -135,9 +140,9 @@ pub fn Replacement.sprout(self, parent: Part, scene: Scene, at: Int, edit dice: 
   symbols
 }
 
-fn adjusted(take part: Part, settings: Settings, scene: Scene, at: Int, edit dice: Rng) -> Part {
+fn adjusted(take part: Part, settings: Settings, scene: Scene, at: Int, luck: Luck) -> Part {
   for (field, setting) in settings {
-    number = setting.evaluate(scene, at, edit dice)
+    number = setting.evaluate(scene, at, roll => luck.rules.roll(roll))
     match field {
       :length => part.length = if number < 0.0 { fail Problem.negative_length } else { number }
       :angle => part.angle = number

@@ -24,7 +24,7 @@ pub fn Schedule.includes(self, week: Int) -> Bool {
 
 // The dice for one week's cuts. Each part has its own, which move on only when a roll decides
 // something about that part. If they went by a step's place in the plan, one more step would change
-// every shoot's luck.
+// every shoot's luck. So a step takes a part's rolls in turn, whatever its `random`s' numbers are.
 pub data Dice { rolled: Map<u64, Rng> = Map() }  // by the part's luck
 
 pub fn Step.carry_out(self, scene: Scene, edit dice: Dice) -> Pruned uses nothing {
@@ -132,7 +132,7 @@ fn Dice.test(edit self, condition: Condition, scene: Scene, at: Int) -> Bool {
   luck = scene.survey.part(at).luck
   before = @rolled.get(luck) else first_dice(luck, scene.week)
   var own = copy before
-  holds = condition.holds(scene, at, edit own)
+  holds = condition.holds(scene, at, _ => own.float())
 
   // A roll is used up only if it mattered. Otherwise a step that's about other shoots would change
   // this one's luck, just by having its `random` first.
@@ -155,7 +155,7 @@ fn could_be(answer: Bool, condition: Condition, scene: Scene, at: Int) -> Bool {
       var dice = copy unrolled
 
       // The step itself may have skipped this test, so one that has no answer isn't a mistake.
-      holds = condition.holds(scene, at, edit dice) catch _ { return true }
+      holds = condition.holds(scene, at, _ => dice.float()) catch _ { return true }
       holds == answer or next_roll(dice) != next_roll(unrolled)
     }
   }

@@ -9,7 +9,7 @@ const number_bytes = ascii_set("0123456789.")
 // Beside the names of directions, measures and functions, a value can't be called any of these.
 const keywords = """
   trellis weeks seed value signal start rule plan week when chance self nothing outside
-  if then else and or not is
+  if then else and or not is random
   """
 
 pub data Reader {
@@ -19,6 +19,11 @@ pub data Reader {
   // is its slot in a part's values. A name may be used before it's declared, so that two signals
   // can read each other.
   names: List<(Text, Size)> = [],
+
+  // The sort of statement that's being read, and how many rolls each sort has had. They're numbered
+  // apart, so that a new plan or a rule for another kind leaves a part's luck as it was.
+  topic: Text = "",
+  rolls: Map<Text, Int> = Map(),
 }
 
 pub fn Reader.new(text: Str) -> Reader {
@@ -124,6 +129,13 @@ fn is_reserved(word: Str) -> Bool {
     or Function.from_name(word) is not none
 }
 
+// The number for a `chance` or a `random` that has just been read.
+pub fn Reader.next_roll(edit self) -> Int {
+  edit count = @rolls.get_or_insert(@topic, 0)
+  count += 1
+  count - 1
+}
+
 pub fn Reader.number(edit self) -> Number { @as_number(@either()) }
 
 pub fn Reader.condition(edit self) -> Condition { @as_condition(@either()) }
@@ -224,7 +236,11 @@ fn Reader.atom(edit self) -> Formula {
   } else if @eat("if") {
     :number(@choice())
   } else if Function.all.first_where(each => @eat(each.name)) is some(function) {
-    :number(@call(function))
+    (first, second) = @arguments()
+    :number(:call(function, first, second))
+  } else if @eat("random") {
+    (low, high) = @arguments()
+    :number(:random(@next_roll(), low, high))
   } else {
     @reading()
   }
@@ -240,13 +256,13 @@ fn Reader.choice(edit self) -> Number {
   :choice(condition, yes, @number())
 }
 
-fn Reader.call(edit self, function: Function) -> Number {
+fn Reader.arguments(edit self) -> (Number, Number) {
   @demand("(")
   first = @number()
   @demand(",")
   second = @number()
   @demand(")")
-  :call(function, first, second)
+  (first, second)
 }
 
 // Reads something about a part, such as `age`, `below.auxin` or `above is Tip`.

@@ -15,7 +15,7 @@ fn answer(text: Str) -> F64 {
 
   vine = Survey(spelled("S[B]ST"))
   scene = Scene { survey: vine, trellis: Trellis { width: 10.0, height: 15.0 }, week: 7 }
-  number.evaluate(scene, 4, edit dice)
+  number.evaluate(scene, 4, _ => dice.float())
 }
 
 fn holds(text: Str) -> Bool { answer("if {text} then 1 else 0") == 1.0 }

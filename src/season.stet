@@ -1,7 +1,7 @@
 // Grows a garden's vine week by week, under one plan.
-import random
 import ./formula { Fault, Problem, Scene }
 import ./garden { Garden }
+import ./luck { Luck }
 import ./plant { Part, Plant }
 import ./pruning { Dice, Plan }
 import ./survey { Survey, TooLong }
@@ -42,8 +42,7 @@ pub fn run(setup: Garden, plan: Plan, seed: u64, visit: fn(Week)) -> Week uses n
 fn sow(setup: Garden, seed: u64) -> Week {
   bud = Part { kind: :bud, values: setup.values }
   pot = Week { number: 0, vine: Survey([:part(bud)]), cuts: 0 }
-  var dice = random.new(seed)
-  seedling = setup.start.replacement.sprout(bud, pot.scene(setup), 0, edit dice) catch problem {
+  seedling = setup.start.replacement.sprout(bud, pot.scene(setup), 0, Luck(seed, 0)) catch problem {
     fail Fault { line: setup.start.line, problem }
   }
 

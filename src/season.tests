@@ -87,7 +87,7 @@ test "a seed makes the random cuts that it always has" {
     weeks 4 start Tip rule Tip -> [Tip] [Tip] [Tip] self
     plan p week 2 onward: pinch where random(0, 1) < 0.3
     """)
-  expect weeks.map(week => week.cuts) == [0, 0, 5, 13, 34]
+  expect weeks.map(week => week.cuts) == [0, 0, 3, 19, 33]
 }
 
 test "a cut on one shoot doesn't change the luck of another" (seed: u64) {

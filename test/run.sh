@@ -31,10 +31,10 @@ expect_text out 'shoots beyond'
 expect_exit 0 "$PROGRAM" compare "$example" --runs 100
 tail -n 4 out > table
 diff - table <<'END'
-unpruned         1.0 (1-1)    4.8 (1-9)      1.0 (1-1)  12.3 (10-15)  0.0 (0-0)
-pinch-once       3.0 (3-3)  11.2 (4-19)      2.3 (1-3)  31.6 (23-40)  1.0 (1-1)
-pinch-twice     7.5 (4-10)   8.2 (3-17)      3.0 (1-5)  39.2 (18-53)  4.0 (3-4)
-pinch-and-trim   4.1 (1-7)  11.5 (6-18)      0.0 (0-0)  39.1 (24-51)  6.1 (4-8)
+unpruned         1.0 (1-1)    5.3 (1-9)      1.0 (1-1)  12.4 (10-16)   0.0 (0-0)
+pinch-once       3.0 (3-3)  11.1 (6-17)      2.3 (1-3)  31.7 (23-39)   1.0 (1-1)
+pinch-twice     7.3 (3-11)   8.6 (3-15)      2.9 (1-5)  38.7 (25-50)   4.0 (4-4)
+pinch-and-trim   4.1 (1-8)  10.9 (5-21)      0.0 (0-0)  38.9 (22-50)  6.1 (4-10)
 END
 
 expect_exit 2 "$PROGRAM" grow missing
