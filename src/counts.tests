@@ -1,4 +1,6 @@
+import ./garden
 import ./samples { spelled }
+import ./season
 
 fn counted(letters: Str) -> Counts {
   of(Survey(spelled(letters)), Trellis { width: 50.0, height: 20.0 })
@@ -18,4 +20,16 @@ test "a shoot counts once, however much of it is beyond the trellis" {
 
 test "a shoot that hangs back into the trellis still counts" {
   expect counted("SSS[[SS]]").shoots_beyond == 2
+}
+
+test "plans that are mirror images have the same cover" {
+  setup = garden.parse("""
+    trellis 100 by 100 weeks 1
+    start [Stem(length = 100, angle = 4)] [Stem(length = 100, angle = -4)] Stem(length = 100)
+    plan keep-left week 1: cut Stem where angle > 0
+    plan keep-right week 1: cut Stem where angle < 0
+    """)
+
+  expect setup.plans.map(plan => of(season.run(setup, plan, 1, _ => {}).vine, setup.trellis).cover)
+    == [20, 15, 15]
 }
