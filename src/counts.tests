@@ -1,4 +1,6 @@
+import random { Rng }
 import ./garden
+import ./plant { Plant }
 import ./samples { spelled }
 import ./season
 
@@ -32,4 +34,33 @@ test "plans that are mirror images have the same cover" {
 
   expect setup.plans.map(plan => of(season.run(setup, plan, 1, _ => {}).vine, setup.trellis).cover)
     == [20, 15, 15]
+}
+
+// Round lengths and angles put many stems on the grid's lines, or a rounding error off them.
+fn squared_off(take symbols: Plant, edit dice: Rng) -> Plant {
+  for edit symbol in symbols {
+    if edit symbol is :part(part) and part.kind is :stem and dice.chance(0.8) {
+      part.length = [3.0, 5.0, 10.0, 10.0, 20.0, 10.000001][dice.below(6)]
+      part.angle = [0.0, 0.0, 90.0, 90.0, 180.0, 270.0, 30.0, -60.0][dice.below(8)]
+    }
+  }
+
+  symbols
+}
+
+fn mirrored(take symbols: Plant) -> Plant {
+  for edit symbol in symbols {
+    if edit symbol is :part(part) { part.angle = -part.angle }
+  }
+
+  symbols
+}
+
+test "any vine has the same counts as its mirror image" (seed: u64) {
+  var dice = random.new(seed)
+  vine = squared_off(samples.tangle(edit dice), edit dice)
+  for (width, height) in [(100.0, 100.0), (20.0, 50.0), (30.0, 25.0), (33.3, 7.0)] {
+    frame = Trellis { width, height }
+    expect of(Survey(vine), frame) == of(Survey(mirrored(vine)), frame)
+  }
 }

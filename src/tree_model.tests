@@ -265,35 +265,63 @@ fn Model.pass_week(edit self) {
   }
 }
 
-// The shares of a stem between which one of its coordinates is in a row or a column of the grid.
-// `from` and `to` are in cells. A line belongs to the cells after it, and the last to those before.
-fn span(from: F64, to: F64, cell: Int) -> (F64, F64) {
+// One coordinate of a stem's foot and end, in cells from the trellis's bottom left.
+data Run { from: F64, to: F64 }
+
+fn Run.stays_at(self, line: Int) -> Bool {
+  (@from - F64(line)).abs() < 1.0e-9 and (@to - F64(line)).abs() < 1.0e-9
+}
+
+// The shares of the stem between which it's inside a row or a column, and not on its lines.
+fn Run.span(self, cell: Int) -> (F64, F64) {
   (low, high) = (F64(cell), F64(cell + 1))
-  if (to - from).abs() < 1.0e-9 {
-    at = from.round_to(9)
-    return (0.0, if low <= at < high or at == high == 10.0 { 1.0 } else { 0.0 })
+  if @stays_at(cell) or @stays_at(cell + 1) { return (0.0, 0.0) }
+  if (@to - @from).abs() < 1.0e-9 {
+    return (0.0, if low < @from < high { 1.0 } else { 0.0 })
   }
 
-  (a, b) = ((low - from) / (to - from), (high - from) / (to - from))
+  (a, b) = ((low - @from) / (@to - @from), (high - @from) / (@to - @from))
   (max(min(a, b), 0.0), min(max(a, b), 1.0))
 }
 
-fn Model.cover(self) -> Int {
-  (width, height) = (F64(@recipe.width) / 10.0, F64(@recipe.height) / 10.0)
-  var covered = Set<(Int, Int)>()
-  for _, part in @placed {
-    for column in 0..10 {
-      (enters, leaves) = span(part.foot.x / width + 5.0, part.end.x / width + 5.0, column)
-      if leaves <= enters { continue }
-      for row in 0..10 {
-        (rises, passes) = span(part.foot.y / height, part.end.y / height, row)
-        share = min(leaves, passes) - max(enters, rises)
-        if share * part.node.length > hair { covered.add((column, row)) }
+data Stem { length: F64, across: Run, up: Run }
+
+// How many halves one cell counts.
+fn halves(stems: [Stem], column: Int, row: Int) -> Int {
+  var sides = Set<(Str, Int)>()
+  for stem in stems {
+    ((enters, leaves), (rises, passes)) = (stem.across.span(column), stem.up.span(row))
+    if (min(leaves, passes) - max(enters, rises)) * stem.length > hair { return 2 }
+    for line in [column, column + 1] {
+      if stem.across.stays_at(line) and (passes - rises) * stem.length > hair {
+        sides.add(("upright", line))
+      }
+    }
+
+    for line in [row, row + 1] {
+      if stem.up.stays_at(line) and (leaves - enters) * stem.length > hair {
+        sides.add(("level", line))
       }
     }
   }
 
-  covered.size
+  if sides.any(((_, line)) => line == 0 or line == 10) { 2 } else { min(sides.size, 2) }
+}
+
+fn Model.cover(self) -> Int {
+  (width, height) = (F64(@recipe.width) / 10.0, F64(@recipe.height) / 10.0)
+  stems = @placed.values().filter(part => part.node.length > 0.0).map(part => Stem {
+    length: part.node.length,
+    across: Run { from: part.foot.x / width + 5.0, to: part.end.x / width + 5.0 },
+    up: Run { from: part.foot.y / height, to: part.end.y / height },
+  })
+
+  var total = 0
+  for column in 0..10 {
+    for row in 0..10 { total += halves(stems, column, row) }
+  }
+
+  total / 2 + total % 2
 }
 
 fn Model.counts(self) -> Counts {
