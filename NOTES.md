@@ -6,9 +6,6 @@
   counted apart too?
 - The spec sets no limit on a plant's size, so there is none. Rules that double the plant every week
   take 6 GB by week 23, and soon all the memory there is. Should the command stop sooner?
-- A stem that runs along a line of cover's grid counts in the cells to its right, or above it. An
-  upright main stem always does, so two plans that are mirror images can differ by as much as 10 points
-  of cover. Should such a stem count on both sides, or on neither?
 - `cut 2 lowest Stem where order = 1` picks the two lowest stems even if both are on one shoot, and then
   takes off just that shoot. Should it go on to the next shoot?
 
@@ -21,6 +18,7 @@
    `chance` or a `random` in a rule or a signal rolls for a part doesn't depend on which others the part
    tried, and nor does the luck of the parts that it grows. Separate rolls are independent.
 6. The counts are true of the plant that's drawn.
+7. A vine and its mirror image have the same cover.
 
 ## Other rules
 - A part has age 0 in the week that it appears. Rules read last week's plant, so they first see it at
@@ -35,6 +33,8 @@
 - `-> nothing` drops just that part, and what was above it moves down. Only a cut takes what's beyond.
 - An angle is from straight up, so turning one stem moves what's beyond it, but doesn't turn it.
 - The trellis's edges belong to it, to within a millionth of a centimeter. Below the root is beyond it.
+- A stem runs along a line of cover's grid if all of it that's on the trellis is within a millionth of a
+  centimeter of that line.
 - A trim takes all that's beyond the crossing, even what has grown back onto the trellis.
 - All parts but stems are points, whatever size they're drawn. A branch with no stem and no tip isn't
   a shoot.

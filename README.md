@@ -12,13 +12,15 @@ lucky, so `--runs` averages over many:
 
     Mean (least-most) of seeds 1 to 100
     plan                  tips      flowers  shoots beyond       cover %        cuts
-    unpruned         1.0 (1-1)    5.3 (1-9)      1.0 (1-1)  12.4 (10-16)   0.0 (0-0)
-    pinch-once       3.0 (3-3)  11.1 (6-17)      2.3 (1-3)  31.7 (23-39)   1.0 (1-1)
-    pinch-twice     7.3 (3-11)   8.6 (3-15)      2.9 (1-5)  38.7 (25-50)   4.0 (4-4)
-    pinch-and-trim   4.1 (1-8)  10.9 (5-21)      0.0 (0-0)  38.9 (22-50)  6.1 (4-10)
+    unpruned         1.0 (1-1)    5.3 (1-9)      1.0 (1-1)  12.8 (11-16)   0.0 (0-0)
+    pinch-once       3.0 (3-3)  11.1 (6-17)      2.3 (1-3)  32.1 (23-39)   1.0 (1-1)
+    pinch-twice     7.3 (3-11)   8.6 (3-15)      2.9 (1-5)  39.2 (25-50)   4.0 (4-4)
+    pinch-and-trim   4.1 (1-8)  10.9 (5-21)      0.0 (0-0)  39.3 (23-50)  6.1 (4-10)
 
 A *shoot* is the main stem or one side branch, and is *beyond* if any of it is off the trellis.
-*Cover* divides the trellis into 10 by 10 cells, and counts those that a stem runs through.
+*Cover* divides the trellis into 10 by 10 cells. One that a stem runs through counts whole, and so does
+one where a stem runs along the trellis's own edge. Any other counts a half for each of its sides that
+some stem runs along, even partway, up to one whole. A plant's total is rounded up, before any average.
 
 `grow` follows one plan, and counts each week. Both commands take `--seed N` and `--weeks N`, and
 `--svg FILE` draws every plan, or every week, in a picture that a browser opens. The exit code is 1
@@ -142,6 +144,7 @@ Only tested:
   against exact arithmetic.
 - That a cut on one shoot doesn't change another's luck, under generated rules and plans, even if a
   signal from the cut makes it try more rolls. That separate rolls are independent.
+- That a vine and its mirror image have the same cover, for generated vines.
 - That drawings put each part in its place, and that each drawing and row is of the plan, week and seed
   that it names. The SVG is checked as text, and not in a browser.
 - Reading the file, formulas, averages, and that the rest of the program doesn't crash.

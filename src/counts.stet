@@ -8,7 +8,7 @@ pub data Counts {
   tips: Int,
   flowers: Int,
   shoots_beyond: Int,
-  cover: Int,  // the percentage of the trellis's cells that a stem runs through
+  cover: Int,  // the percentage of the trellis's cells that stems cover
 }
 
 spec fn sticks_out(vine: Survey, frame: Trellis, at: Int) -> Bool {
@@ -88,13 +88,30 @@ fn count_shoots_beyond(vine: Survey, frame: Trellis) -> Int {
   total
 }
 
+// A cell that a stem runs through counts whole. Any other counts a half for each side that a stem
+// runs along, up to one whole. A half that's left over is rounded up.
 fn measure_cover(vine: Survey, frame: Trellis) -> Int {
-  var covered = Set<Int>()
+  var is_covered = [[false; 2 * grid_size + 1]; 2 * grid_size + 1]
   for at, symbol in vine.symbols {
     if symbol is :part(part) and part.kind is :stem {
-      covered.extend(frame.cells(vine.places[at].foot, vine.places[at].end))
+      for patch in frame.patches(vine.places[at].foot, vine.places[at].end) {
+        is_covered[patch.across][patch.up] = true
+      }
     }
   }
 
-  covered.size * 100 / (grid_size * grid_size)
+  var halves = 0
+  for x in 1..2 * grid_size by 2 {
+    for y in 1..2 * grid_size by 2 {
+      sides = [
+        is_covered[x - 1][y],
+        is_covered[x + 1][y],
+        is_covered[x][y - 1],
+        is_covered[x][y + 1],
+      ]
+      halves += if is_covered[x][y] { 2 } else { min(sides.count(side => side), 2) }
+    }
+  }
+
+  halves.ceil_div(2) * 100 / (grid_size * grid_size)
 }

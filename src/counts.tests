@@ -9,7 +9,7 @@ fn counted(letters: Str) -> Counts {
 }
 
 test "tips and flowers are counted wherever they are" {
-  expect counted("S[F][B][ST]SS[F]T") == Counts { tips: 2, flowers: 2, shoots_beyond: 1, cover: 11 }
+  expect counted("S[F][B][ST]SS[F]T") == Counts { tips: 2, flowers: 2, shoots_beyond: 1, cover: 12 }
   expect counted("") == Counts { tips: 0, flowers: 0, shoots_beyond: 0, cover: 0 }
 }
 
@@ -63,4 +63,35 @@ test "any vine has the same counts as its mirror image" (seed: u64) {
     frame = Trellis { width, height }
     expect of(Survey(vine), frame) == of(Survey(mirrored(vine)), frame)
   }
+}
+
+fn cover_of(start: Str) -> Int {
+  setup = garden.parse("trellis 100 by 100 weeks 0 start {start}")
+  of(season.run(setup, setup.plans[0], 1, _ => {}).vine, setup.trellis).cover
+}
+
+fn stem(length: Int, angle: Int) -> Text { "Stem(length = {length}, angle = {angle})" }
+
+test "a side is half of each cell that it bounds, once, and even if a stem runs along it partway" {
+  expect cover_of(stem(each(1, 10), 0)) == 1
+  expect cover_of("{stem(30, 0)} {stem(30, 180)} {stem(25, 0)}") == 3
+
+  // The arm's ends touch other sides at a point.
+  expect cover_of("{stem(20, 0)} {stem(20, each(90, 270))}") == 4
+}
+
+test "a cell is never more than whole" {
+  loop_of_stems = [0, 90, 180, 270].map(angle => stem(10, angle)).join(" ")
+  expect cover_of("{stem(10, 0)} {loop_of_stems}") == 4
+  expect cover_of("[{stem(10, 0)}] [{stem(5, 45)}] [{stem(5, -45)}]") == 2
+}
+
+test "a stem along the trellis's own edge counts its cells whole" {
+  (turn, back) = each((90, -90), (-90, 90))
+  expect cover_of(stem(50, turn)) == 5
+  expect cover_of("{stem(50, turn)} {stem(100, 0)} {stem(100, back)}") == 23
+}
+
+test "a half that's left over is rounded up" {
+  expect cover_of("[{stem(10, 0)}] {stem(5, each(45, -45))}") == 2
 }

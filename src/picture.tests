@@ -10,7 +10,7 @@ fn sheet(title: Str, letters: Str) -> Text {
 
 test "a picture shows what its caption counts" {
   svg = sheet("a", "S[L][F][ST]S[B]ST")
-  expect svg.contains("2 tips, 1 flower, 1 shoot beyond, 10% cover")
+  expect svg.contains("2 tips, 1 flower, 1 shoot beyond, 11% cover")
   expect ["tip", "flower", "bud", "leaf"].map(name => svg.count("class=\"{name}\"")) == [2, 1, 1, 1]
   expect svg.count("#3f6b2f") == 3 and svg.count("#c8402b") == 1
 }

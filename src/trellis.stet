@@ -89,39 +89,61 @@ proof fn stays_between(from: F64, to: F64, low: F64, high: F64, share: F64) {
   }
 }
 
-// The cells of the grid that a stem runs through, numbered by rows from the bottom left.
-pub fn Trellis.cells(self, foot: Point, end: Point) -> List<Int> {
-  // The grid's lines divide the stem into pieces, each of which lies in one cell, or outside.
+// A cell of the grid or a side of one, by its middle, in half cells from the bottom left. So both
+// of a cell's numbers are odd, and one of a side's is even.
+pub data Patch { across: Int, up: Int }
+
+// The cells that a stem runs through, and the sides that it runs along. A stem along the trellis's
+// own edge is taken to run through the cells there.
+pub fn Trellis.patches(self, foot: Point, end: Point) -> List<Patch> {
+  cell = Point { x: @width / F64(grid_size), y: @height / F64(grid_size) }
+
+  // The grid's lines divide the stem into pieces, each of which lies in one patch, or outside.
+  // They're measured from the root, so that rounding is the same on the left as on the right.
   var crossings: List<F64> = [0.0, 1.0]
   for line in 0..=grid_size {
-    corner = @grid_corner(line)
-    for (from, to, at) in [(foot.x, end.x, corner.x), (foot.y, end.y, corner.y)] {
+    (x, y) = (cell.x * F64(line - grid_size / 2), cell.y * F64(line))
+    for (from, to, at) in [(foot.x, end.x, x), (foot.y, end.y, y)] {
       if min(from, to) < at < max(from, to) { crossings.push((at - from) / (to - from)) }
     }
   }
 
   crossings.sort_by(fraction => fraction)
   length = (end.x - foot.x).hypot(end.y - foot.y)
-  var found = List<Int>()
+  var middles = List<Point>(), enters = foot, leaves = end
   for piece in 1..crossings.size {
     (from, to) = (crossings[piece - 1], crossings[piece])
     middle = foot.toward(end, (from + to) / 2.0)
-    if (to - from) * length > hair and @holds(middle) { found.push_unique(@cell(middle)) }
+    if (to - from) * length > hair and @holds(middle) {
+      if middles.is_empty() { enters = foot.toward(end, from) }
+      leaves = foot.toward(end, to)
+      middles.push(middle)
+    }
   }
 
-  found
+  middles.map(middle => {
+    across = half_cells(middle.x, enters.x, leaves.x, cell.x) + F64(grid_size)
+    up = half_cells(middle.y, enters.y, leaves.y, cell.y)
+    Patch {
+      across: across.to_int_clamped(1, 2 * grid_size - 1),
+      up: up.to_int_clamped(1, 2 * grid_size - 1),
+    }
+  })
+}
+
+// How many half cells from the root a piece of stem is, in one direction. It's on a line only if
+// the stem stays there from where it enters the trellis to where it leaves.
+fn half_cells(middle: F64, enters: F64, leaves: F64, cell: F64) -> F64 {
+  line = (middle / cell).round()
+  if (enters - line * cell).abs() <= hair and (leaves - line * cell).abs() <= hair {
+    2.0 * line
+  } else {
+    2.0 * (middle / cell).floor() + 1.0
+  }
 }
 
 // Where the grid's line with this number from the left meets the one from the bottom.
 pub fn Trellis.grid_corner(self, line: Int) -> Point {
   share = F64(line) / F64(grid_size)
   Point { x: @width * (share - 0.5), y: @height * share }
-}
-
-// A point on a line is in the cell above it or to its right, except on the trellis's own edge.
-fn Trellis.cell(self, point: Point) -> Int {
-  column = ((point.x + hair) / @width + 0.5) * F64(grid_size)
-  row = (point.y + hair) / @height * F64(grid_size)
-  row.floor().to_int_clamped(0, grid_size - 1) * grid_size
-    + column.floor().to_int_clamped(0, grid_size - 1)
 }

@@ -33,13 +33,29 @@ test "a stem leaves by the first edge that it meets" {
   expect square.exit(at(60, 10), at(0, 10)) == 0.0
 }
 
+// The cells that a stem runs through, numbered by rows from the bottom left.
+fn Trellis.cells(self, foot: Point, end: Point) -> List<Int> {
+  @patches(foot, end)
+    .filter(patch => patch.across % 2 == 1 and patch.up % 2 == 1)
+    .map(patch => patch.up / 2 * 10 + patch.across / 2)
+}
+
 test "a stem covers the cells that it runs through, and not those it only touches" {
-  expect square.cells(at(0, 0), at(0, 20)) == [5, 15]
+  expect square.cells(at(1, 0), at(1, 20)) == [5, 15]
   expect square.cells(at(-50, 0), at(-20, 30)) == [0, 11, 22]
   expect square.cells(at(50, 95), at(50, 200)) == [99]
   expect square.cells(at(-90, 5), at(90, 5)).size == 10
-  expect square.cells(at(50, 5), at(90, 5)).is_empty()
-  expect square.cells(at(5, 5), at(5, 5)).is_empty()
+  expect square.patches(at(50, 5), at(90, 5)).is_empty()
+  expect square.patches(at(5, 5), at(5, 5)).is_empty()
+}
+
+test "a stem on a line runs along sides, however long it is" {
+  expect square.patches(at(0, 0), at(0, 20))
+    == [Patch { across: 10, up: 1 }, Patch { across: 10, up: 3 }]
+
+  // This is where rounding puts the end of a level stem that's so long.
+  expect square.patches(at(40, 30), Point { x: 1.0e12, y: 30.00006 })
+    == [Patch { across: 19, up: 6 }]
 }
 
 test "no cell is missed that small steps along the stem find" (

@@ -31,10 +31,10 @@ expect_text out 'shoots beyond'
 expect_exit 0 "$PROGRAM" compare "$example" --runs 100
 tail -n 4 out > table
 diff - table <<'END'
-unpruned         1.0 (1-1)    5.3 (1-9)      1.0 (1-1)  12.4 (10-16)   0.0 (0-0)
-pinch-once       3.0 (3-3)  11.1 (6-17)      2.3 (1-3)  31.7 (23-39)   1.0 (1-1)
-pinch-twice     7.3 (3-11)   8.6 (3-15)      2.9 (1-5)  38.7 (25-50)   4.0 (4-4)
-pinch-and-trim   4.1 (1-8)  10.9 (5-21)      0.0 (0-0)  38.9 (22-50)  6.1 (4-10)
+unpruned         1.0 (1-1)    5.3 (1-9)      1.0 (1-1)  12.8 (11-16)   0.0 (0-0)
+pinch-once       3.0 (3-3)  11.1 (6-17)      2.3 (1-3)  32.1 (23-39)   1.0 (1-1)
+pinch-twice     7.3 (3-11)   8.6 (3-15)      2.9 (1-5)  39.2 (25-50)   4.0 (4-4)
+pinch-and-trim   4.1 (1-8)  10.9 (5-21)      0.0 (0-0)  39.3 (23-50)  6.1 (4-10)
 END
 
 expect_exit 2 "$PROGRAM" grow missing
