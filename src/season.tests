@@ -122,3 +122,28 @@ test "a trim leaves nothing outside, takes nothing it needn't, and moves nothing
     }
   }
 }
+
+const three_arms = """
+  weeks 1
+  start Stem(length = 12) [Stem(length = 8, angle = 70) Stem(length = 8, angle = 70) Tip]
+    Stem(length = 20) [Stem(length = 8, angle = -70) Stem(length = 8, angle = -70) Tip]
+    Stem(length = 20) [Stem(length = 8, angle = 70) Stem(length = 8, angle = 70) Tip]
+    Stem(length = 20) Stem(length = 20) Tip
+  """
+
+test "a rank passes over what's beyond a part that it has chosen" {
+  (step, left, cuts) = each(
+    ("cut 2 lowest Stem where order = 1", "SSS[SST]SST", 2),
+    ("cut 2 oldest Stem where order = 1", "SSS[SST]SST", 2),
+    ("cut 5 lowest Stem where order = 1", "SSSSST", 3),
+    ("cut 2 highest Stem", "S[SST]S[SST]S[SST]", 1),
+  )
+
+  week = weeks_of("{three_arms} plan p week 1: {step}")[1]
+  expect (spelling(week.vine.symbols), week.cuts) == (left, cuts)
+}
+
+test "so does a pinch" {
+  expect story("weeks 1 start Bud [Tip [Tip] Tip] [Tip] [Tip Leaf] plan p week 1: pinch 2 oldest")
+    .ends_with(" B[TL]")
+}
