@@ -2,6 +2,7 @@
 import random { Rng }
 import ./cutting { Cut, Pruned }
 import ./formula { Condition, Fault, Scene }
+import ./neighbors
 import ./plant { Kind }
 import ./survey { Place, Survey }
 import ./trellis { hair }
@@ -98,6 +99,14 @@ fn Selection.fitting(self, scene: Scene, edit dice: Dice) -> List<Int> {
   found
 }
 
+// Whether the way down to the root from `at` passes through `other`.
+spec fn is_beyond(vine: Survey, at: Int, other: Int) -> Bool {
+  decreases at
+
+  below = neighbors.walk_down(vine.symbols, at, 0) else return false
+  below == other or is_beyond(vine, below, other)
+}
+
 // Takes off the fitting parts, or with `only`, those of them that rank first.
 fn Selection.cuts(self, vine: Survey, fitting: [Int]) -> List<Cut?> {
   proved require is_ascending(fitting) and every at in fitting { is_of_kind(vine, at, @kind) }
@@ -109,6 +118,18 @@ fn Selection.cuts(self, vine: Survey, fitting: [Int]) -> List<Cut?> {
     result[spared] is not none
       or @only is some((rank, _))
         and every at, cut in result { cut is none or rank.prefers(vine, at, spared) }
+  }
+
+  // No choice is spent on a part that an earlier one takes off.
+  claim if @only is some((rank, _)) {
+    every at, cut in result {
+      every other, other_cut in result {
+        cut is none
+          or other_cut is none
+          or not is_beyond(vine, at, other)
+          or rank.prefers(vine, at, other)
+      }
+    }
   }
 
   var chosen = copy fitting

@@ -145,6 +145,30 @@ test "ranks go by the heights on paper, and then by the order of writing" (seed:
   }
 }
 
+test "rounding doesn't decide which stems are passed over" (seed: u64) {
+  var dice = random.new(seed)
+  shoots = List.filled_by(dice.between(1, 5), _ => some_legs(edit dice))
+  count = dice.between(1, 8)
+  start = shoots.map(shoot => "[Bud {stems(shoot, 0)}]").join(" ")
+  for (rank, sign) in [("highest", -1), ("lowest", 1)] {
+    var ranked = List<(Int, Int, Int)>()
+    for at, shoot in shoots {
+      for leg in 0..shoot.size { ranked.push((sign * rise(shoot[..=leg]), at, leg)) }
+    }
+
+    var stems_left = shoots.map(shoot => Int(shoot.size)), choices = 0
+    for (_, at, leg) in ranked.sorted() {
+      if choices < count and leg < stems_left[at] {
+        stems_left[at] = leg
+        choices += 1
+      }
+    }
+
+    expect outcome("weeks 1 start {start} plan p week 1: cut {count} {rank} Stem")
+      == stems_left.map(left => "[B{"S".repeat(left)}]").join("")
+  }
+}
+
 test "a short vine isn't too long to measure, however far its angle has run on" {
   expect outcome("weeks 60 start Tip(angle = 10) rule Tip -> self(angle = -2 * angle)") == "T"
 }

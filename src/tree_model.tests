@@ -191,6 +191,24 @@ fn is_ahead(rank: Rank, part: Placed, other: Placed) -> Bool {
   }
 }
 
+fn Model.is_beyond(self, part: Placed, other: Placed) -> Bool {
+  below = @find(part, :below) else return false
+  below.node.id == other.node.id or @is_beyond(below, other)
+}
+
+// One part at a time, from those that the earlier choices leave.
+fn Model.chosen(self, take left: List<Placed>, rank: Rank, count: Int) -> List<Placed> {
+  var chosen = List<Placed>()
+  while chosen.size < count {
+    at = left.find_where(part => not left.any(other => is_ahead(rank, other, part))) else break
+    choice = left.remove(at)
+    left.retain(part => not @is_beyond(part, choice))
+    chosen.push(choice)
+  }
+
+  chosen
+}
+
 // The parts to cut, by id, each with the length of its stub.
 fn Model.stubs(self, action: Action) -> Map<Int, F64> {
   parts = @placed.values()
@@ -200,19 +218,8 @@ fn Model.stubs(self, action: Action) -> Map<Int, F64> {
     :trim_to_height(y) => Space { low: Spot { x: -far, y: -far }, high: Spot { x: far, y: F64(y) } }
     :cut(kind, only, checks) => {
       fitting = parts.filter(part => part.node.kind == kind and @passes(part, checks))
-      var chosen = Map<Int, F64>()
-      for at, part in fitting {
-        is_chosen = if only is some((rank, count)) {
-          earlier = fitting[..at].count(other => not is_ahead(rank, part, other))
-          earlier + fitting[at..].count(other => is_ahead(rank, other, part)) < count
-        } else {
-          true
-        }
-
-        if is_chosen { chosen[part.node.id] = 0.0 }
-      }
-
-      return chosen
+      chosen = if only is some((rank, count)) { @chosen(fitting, rank, count) } else { fitting }
+      return Map.of(chosen, part => (part.node.id, 0.0))
     }
   }
 
