@@ -6,8 +6,6 @@
   counted apart too?
 - The spec sets no limit on a plant's size, so there is none. Rules that double the plant every week
   take 6 GB by week 23, and soon all the memory there is. Should the command stop sooner?
-- `cut 2 lowest Stem where order = 1` picks the two lowest stems even if both are on one shoot, and then
-  takes off just that shoot. Should it go on to the next shoot?
 
 ## What must always hold
 1. Every part grows from last week's plant. None sees what another became this week.
@@ -19,6 +17,7 @@
    tried, and nor does the luck of the parts that it grows. Separate rolls are independent.
 6. The counts are true of the plant that's drawn.
 7. A vine and its mirror image have the same cover.
+8. A step never spends one of its choices on a part that an earlier choice takes off.
 
 ## Other rules
 - A part has age 0 in the week that it appears. Rules read last week's plant, so they first see it at
@@ -38,8 +37,9 @@
 - A trim takes all that's beyond the crossing, even what has grown back onto the trellis.
 - All parts but stems are points, whatever size they're drawn. A branch with no stem and no tip isn't
   a shoot.
-- `where` narrows the parts before `highest`, `lowest` or `oldest` picks among them. Heights within a
-  millionth of a centimeter tie. A step that finds nothing to cut does nothing.
+- `where` narrows the parts before `highest`, `lowest` or `oldest` picks among them. Both are read once,
+  before the step cuts anything. Heights within a millionth of a centimeter tie. A step that finds
+  nothing to cut does nothing.
 - `cuts` leaves out a cut that's beyond another of the same step. `compare` totals the season's cuts,
   and its other counts are of the last week alone.
 - With `--runs`, the drawings are of the first seed.

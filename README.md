@@ -92,6 +92,10 @@ order written, and each sees the plant as the one before left it.
 | `cut Flower`, `cut 1 lowest Stem where height > 40` | parts of any kind, at their foot |
 | `trim to trellis`, `trim to height 60` | the rest of each stem, from just where it crosses the edge |
 
+`highest`, `lowest` and `oldest` choose one part at a time, and pass over any that's beyond one already
+chosen, until they have enough or none is left. So `cut 2 lowest Stem where order = 1` takes two side
+shoots, while `cut 2 highest Stem` takes an upright vine's top two stems, in one cut.
+
 ### Luck
 Plans are compared on the same luck. Every part has its own roll, each week, for each `chance` and
 `random` in the rules and signals, whichever others it tries. So a cut on one shoot doesn't change the
@@ -118,9 +122,10 @@ Proved, for every plant, with where each proof stops:
   left is on the part that bore it, of the same `order`, and exactly where it was. The step counts the
   cuts that aren't beyond another.
 - **Choosing parts.** `pinch` and `cut` choose only parts of their kind, and with no `where`, they
-  choose among all of those. They choose all that fit, or just as many as were asked for if there are
-  more, and then pass over none that's higher, lower or older than one they chose. A tie goes to the
-  part that's written first, and heights within 0.000002 cm may count as tied. It's only tested that
+  choose among all of those. With no rank, they choose all that fit. With one, they choose no more
+  than were asked for, and never a part that's beyond one that outranks it and was chosen. They leave
+  a part out only for that reason, or because they have enough that all outrank it. A tie goes to the
+  part that's written first, and heights within 0.000001 cm may count as tied. It's only tested that
   rounding never breaks a tie, and which parts a `where` lets through.
 - **Trimming.** A trim cuts every part that reaches past its edge, and no other. Within a kilometer of
   the root, the crossing that it finds is on the edge, to 0.00001 cm. Turning that into the stub's

@@ -3,7 +3,8 @@
 import scan
 import ./growth { Field, Piece, Replacement, Rule, Rules, Settings, Signal }
 import ./plant { Kind }
-import ./pruning { Action, Plan, Rank, Schedule, Selection, Step }
+import ./pruning { Action, Plan, Schedule, Selection, Step }
+import ./ranking { Count, Rank }
 import ./reader { Reader }
 import ./trellis { Trellis }
 
@@ -261,7 +262,7 @@ fn Draft.action(edit self) -> Action {
 
 // Reads `2 highest Stem where order > 0`. The kind is left out if it's `implied`.
 fn Draft.selection(edit self, implied: Kind?) -> Selection {
-  var only: (Rank, Int)? = none
+  var only: (Rank, Count)? = none
   if @reader.input.skip_to_token() is some('0'..='9') {
     count = @reader.whole_number(1)
     rank = Rank.all.first_where(each => @reader.eat(each.name))

@@ -2,8 +2,8 @@
 import random { Rng }
 import ./cutting { Cut, Pruned }
 import ./formula { Condition, Fault, Scene }
-import ./neighbors
 import ./plant { Kind }
+import ./ranking { Count, Rank, is_ascending, is_beyond }
 import ./survey { Place, Survey }
 import ./trellis { hair }
 
@@ -14,10 +14,9 @@ pub data Schedule { first: Int, last: Int, interval: Int = 1 }
   where 1 <= first <= last and interval >= 1
 
 pub type Action = remove(Selection) | trim_to_trellis | trim_to_height(F64)
-pub type Rank = highest | lowest | oldest
 
 // The parts of one kind that meet the condition, or with `only`, just so many of them.
-pub data Selection { kind: Kind, only: (Rank, Int)? = none, condition: Condition? = none }
+pub data Selection { kind: Kind, only: (Rank, Count)? = none, condition: Condition? = none }
 
 pub fn Schedule.includes(self, week: Int) -> Bool {
   @first <= week <= @last and (week - @first) % @interval == 0
@@ -68,12 +67,6 @@ spec fn is_of_kind(vine: Survey, at: Int, kind: Kind) -> Bool {
   vine.symbols.get(at) is some(:part(part)) and part.kind == kind
 }
 
-spec fn is_ascending(positions: [Int]) -> Bool {
-  every later in 0..positions.size {
-    every earlier in 0..later { positions[earlier] < positions[later] }
-  }
-}
-
 // The positions of the parts that are of the right kind, and meet the condition.
 fn Selection.fitting(self, scene: Scene, edit dice: Dice) -> List<Int> {
   claim if succeeds {
@@ -99,25 +92,22 @@ fn Selection.fitting(self, scene: Scene, edit dice: Dice) -> List<Int> {
   found
 }
 
-// Whether the way down to the root from `at` passes through `other`.
-spec fn is_beyond(vine: Survey, at: Int, other: Int) -> Bool {
-  decreases at
-
-  below = neighbors.walk_down(vine.symbols, at, 0) else return false
-  below == other or is_beyond(vine, below, other)
-}
-
 // Takes off the fitting parts, or with `only`, those of them that rank first.
 fn Selection.cuts(self, vine: Survey, fitting: [Int]) -> List<Cut?> {
   proved require is_ascending(fitting) and every at in fitting { is_of_kind(vine, at, @kind) }
   claim result.size == vine.symbols.size
   claim every at, cut in result { cut is none or (cut is some(:whole) and fitting.has(at)) }
-  claim result.count(cut => cut is not none)
-    == if @only is some((_, count)) { min(count, fitting.size) } else { fitting.size }
+  claim if @only is some((_, count)) { result.count(cut => cut is not none) <= count }
+
+  // A part is left out only if an earlier choice takes it off, or enough others outrank it.
   claim every spared in fitting {
     result[spared] is not none
-      or @only is some((rank, _))
-        and every at, cut in result { cut is none or rank.prefers(vine, at, spared) }
+      or @only is some((rank, count))
+        and ((any at, cut in result {
+          cut is not none and is_beyond(vine, spared, at) and rank.prefers(vine, at, spared)
+        })
+          or result.count(cut => cut is not none) == count
+            and every at, cut in result { cut is none or rank.prefers(vine, at, spared) })
   }
 
   // No choice is spent on a part that an earlier one takes off.
@@ -133,7 +123,7 @@ fn Selection.cuts(self, vine: Survey, fitting: [Int]) -> List<Cut?> {
   }
 
   var chosen = copy fitting
-  if @only is some((rank, count)) { chosen = rank.first(count, vine, chosen) }
+  if @only is some((rank, count)) { chosen = rank.choose(vine, fitting, count) }
 
   var cuts: List<Cut?> = List.filled(vine.symbols.size, none)
   for done, at in chosen {
@@ -191,76 +181,6 @@ fn next_roll(dice: Rng) -> u64 {
 fn first_dice(luck: u64, week: Int) -> Rng {
   var source = random.stream(~luck, week)
   random.new(source.next())
-}
-
-// Two heights can tie only if they're within a hair of the same one.
-spec fn may_tie(a: F64, b: F64) -> Bool {
-  a == b or any middle: F64 {
-    middle - hair <= a <= middle + hair and middle - hair <= b <= middle + hair
-  }
-}
-
-// Whether the part at `at` may be cut sooner than the other. A tie goes to the one written first.
-spec fn Rank.prefers(self, vine: Survey, at: Int, other: Int) -> Bool {
-  some(:part(part)) = vine.symbols.get(at) else return false
-  some(:part(other_part)) = vine.symbols.get(other) else return false
-  (height, other_height) = (vine.places[at].end.y, vine.places[other].end.y)
-  match self {
-    :highest => height > other_height or (may_tie(height, other_height) and at < other)
-    :lowest => height < other_height or (may_tie(height, other_height) and at < other)
-    :oldest => part.age > other_part.age or (part.age == other_part.age and at < other)
-  }
-}
-
-// The `count` parts that rank first among those at these positions.
-fn Rank.first(self, count: Int, vine: Survey, take fitting: List<Int>) -> List<Int> {
-  proved require is_ascending(fitting)
-  proved require every at in fitting { vine.symbols.get(at) is some(:part(_)) }
-  claim result.size == min(count, (old fitting).size)
-  claim every at in result { (old fitting).has(at) and result.count_of(at) == 1 }
-  claim every spared in old fitting {
-    result.has(spared) or every at in result { @prefers(vine, at, spared) }
-  }
-
-  if count >= fitting.size { return fitting }
-  match self {
-    :highest => {
-      heights = leveled(vine, nth_lowest(vine, fitting, fitting.size - 1 - count))
-      fitting.sort_by(at => -heights[at])
-    }
-    :lowest => {
-      heights = leveled(vine, nth_lowest(vine, fitting, count))
-      fitting.sort_by(at => heights[at])
-    }
-    :oldest => fitting.sort_by(at => -vine.part(at).age)
-  }
-
-  fitting.truncate(count)
-  fitting
-}
-
-fn nth_lowest(vine: Survey, fitting: [Int], n: Int) -> F64 {
-  fitting.map(at => vine.places[at].end.y).sorted_by(height => height)[n]
-}
-
-// Each symbol's height. Rounding can leave parts of the same height a hair apart. That matters only
-// at the borderline between those that are cut and those that are spared, so there they're made to
-// tie.
-fn leveled(vine: Survey, borderline: F64) -> List<F64> {
-  claim result.size == vine.places.size
-  claim every at, place in vine.places {
-    every other, other_place in vine.places {
-      (if result[at] > result[other] { place.end.y > other_place.end.y })
-        and (if result[at] == result[other] { may_tie(place.end.y, other_place.end.y) })
-    }
-  }
-
-  claim every at, place in vine.places {
-    if place.end.y.is_finite() { not result[at].is_nan() }
-  }
-
-  (low, high) = (borderline - hair, borderline + hair)
-  vine.places.map(place => if low <= place.end.y <= high { low } else { place.end.y })
 }
 
 // Cuts each stem at the fraction of its length that `exit` gives.

@@ -32,6 +32,18 @@ test "of two level arms, the one that's written first is both the highest and th
     == "S[S][STL]"
 }
 
+test "heights tie within a millionth of a centimeter, anywhere in the ranks" {
+  (lengths, step, left) = each(
+    (["5", "5.0000009", "1"], "1 highest", "[S][ST][ST]"),
+    (["5", "5.0000011", "1"], "1 highest", "[ST][S][ST]"),
+    (["5.0000016", "5", "5.0000008"], "2 highest", "[S][S][ST]"),
+    (["5.0000009", "5", "1"], "2 lowest", "[S][ST][S]"),
+  )
+
+  start = lengths.map(length => "[Stem(length = {length}) Tip]").join(" ")
+  expect outcome("weeks 1 start {start} plan p week 1: pinch {step}") == left
+}
+
 test "ten tenths make one" {
   expect outcome("""
     weeks 11 value ripeness = 0 start Bud

@@ -24,10 +24,14 @@ awk 'BEGIN {
   print "Tip"
   for (i = 0; i < 100000; i++) print "]"
   print "plan trimmed week 1: trim to trellis"
+  print "plan topped week 1: cut 99990 highest Stem"
+  print "plan felled week 1: cut 99990 lowest Stem where order > 0"
 }' > deep.vine
 
 "$PROGRAM" compare deep.vine > out
 grep -Eq '^unpruned +1 +0 +99881 +10 +0$' out
 grep -Eq '^trimmed +0 +0 +0 +10 +1$' out
+grep -Eq '^topped +0 +0 +0 +1 +1$' out
+grep -Eq '^felled +0 +0 +0 +1 +1$' out
 "$PROGRAM" grow deep.vine --plan trimmed --svg deep.svg > out
 grep -Eq '^ +2 +0 +0 +0 +10 +0$' out
