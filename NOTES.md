@@ -1,11 +1,7 @@
 # Notes
 
 ## Open questions
-- "Counts of tips, flowers and shoots beyond the trellis" is read as three counts: all the tips, all
-  the flowers, and the shoots that reach beyond the trellis. Should tips and flowers beyond it be
-  counted apart too?
-- The spec sets no limit on a plant's size, so there is none. Rules that double the plant every week
-  take 6 GB by week 23, and soon all the memory there is. Should the command stop sooner?
+None.
 
 ## What must always hold
 1. Every part grows from last week's plant. None sees what another became this week.
@@ -18,8 +14,11 @@
 6. The counts are true of the plant that's drawn.
 7. A vine and its mirror image have the same cover.
 8. A step never spends one of its choices on a part that an earlier choice takes off.
+9. A vine with too many parts stops the command, before it takes much more memory than one at the limit.
 
 ## Other rules
+- The counts are of all the tips, all the flowers, and the shoots that reach beyond the trellis. Tips and
+  flowers beyond it aren't counted apart.
 - A part has age 0 in the week that it appears. Rules read last week's plant, so they first see it at
   age 0, and a cut in that same later week sees it at age 1.
 - Adding a `chance` or a `random` changes the rolls of those written after it: in the signals, in the
@@ -45,6 +44,9 @@
 - With `--runs`, the drawings are of the first seed.
 - A chance outside 0% to 100%, a negative length, a division by zero or a number too large to hold
   stops the command, with no output but the message.
+- So does a starting plant, or a week's growth before its cuts, of more than `--max-parts` parts, which
+  is 1,000,000 unless it's given. Brackets aren't parts. `compare` stops at the first plan and seed that
+  has too many, even if that's `unpruned`. The starting plant is week 0.
 - In a formula, numbers that agree to ten digits are equal, and one less the other is 0. A `height` or
   an `across` within a millionth of a centimeter of 0 is 0. So `0.1 + 0.2 = 0.3`, as on paper.
 - In a formula, `50%` is just 0.5, even beside `height`. A trellis's size and a trim's height can't be
