@@ -23,9 +23,10 @@ one where a stem runs along the trellis's own edge. Any other counts a half for 
 some stem runs along, even partway, up to one whole. A plant's total is rounded up, before any average.
 
 `grow` follows one plan, and counts each week. Both commands take `--seed N` and `--weeks N`, and
-`--svg FILE` draws every plan, or every week, in a picture that a browser opens. The exit code is 1
-for a mistake in the garden file, 2 for a wrong option or a file that can't be read, and 3 if the
-output can't be written.
+`--svg FILE` draws every plan, or every week, in a picture that a browser opens. Both stop, with no output
+and no picture, if the starting plant or a week's growth before its cuts has more than 1,000,000 parts.
+`--max-parts N` sets another limit. The exit code is 1 for that or for a mistake in the garden file, 2
+for a wrong option or a file that can't be read, and 3 if the output can't be written.
 
 ## A garden file
 
@@ -113,6 +114,8 @@ Proved, for every plant, with where each proof stops:
   side branches. That a formula reads the right neighbor is only tested.
 - **Growing.** Next week's plant is each part's replacement, in order, and each of those is worked out
   from last week's plant alone. Which replacement the rules give is only tested.
+- **Size.** A week's growth never comes to more parts than the limit. The limit on the starting plant is
+  only tested, and so is that a vine within the limit isn't stopped. Memory was measured by hand.
 - **Emptied branches.** Clearing away brackets that hold nothing keeps every part, both of its
   neighbors and its `order`.
 - **Positions.** Each part starts where the one below it ends. Working out its end from its length and

@@ -1,7 +1,7 @@
 // A garden file: the trellis, the rules that the vine grows by, and the pruning plans. README.md
 // describes the language.
 import scan
-import ./growth { Field, Piece, Replacement, Rule, Rules, Settings, Signal }
+import ./growth { Field, PartLimit, Piece, Replacement, Rule, Rules, Settings, Signal }
 import ./plant { Kind }
 import ./pruning { Action, Plan, Schedule, Selection, Step }
 import ./ranking { Count, Rank }
@@ -9,6 +9,8 @@ import ./reader { Reader }
 import ./trellis { Trellis }
 
 const plan_name_bytes = ascii_set_where(c => c is 'a'..='z' | 'A'..='Z' | '0'..='9' | '_' | '-')
+
+pub const default_max_parts = 1_000_000
 
 pub type Natural = Int where it >= 0
 
@@ -19,7 +21,8 @@ pub data Garden {
   values: List<F64>,  // what each value and signal starts as
   start: Start,
   rules: Rules,
-  plans: List<Plan>,  // The first is always `unpruned`.
+  plans: List<Plan>,                         // The first is always `unpruned`.
+  max_parts: PartLimit = default_max_parts,  // Only the command line can change this.
 }
 
 pub data Start { line: Int, replacement: Replacement }

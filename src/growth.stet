@@ -47,8 +47,12 @@ pub data Rule {
 pub data Signal { line: Int, slot: Int, level: Number }
 pub data Rules { signals: List<Signal> = [], rules: List<Rule> = [] }
 
-// Returns next week's plant.
-pub fn Rules.grow(self, last_week: Scene) -> Plant uses nothing {
+pub type PartLimit = Int where it >= 1
+pub data TooManyParts {}
+
+// Returns next week's plant. It gives up as soon as that has too many parts, however many more it
+// would have had.
+pub fn Rules.grow(self, last_week: Scene, max_parts: PartLimit) -> Plant uses nothing {
   // Each symbol is replaced, in its place, by something that depends only on last week's plant.
   claim if succeeds {
     identical(
@@ -58,12 +62,16 @@ pub fn Rules.grow(self, last_week: Scene) -> Plant uses nothing {
   }
 
   claim if succeeds { is_balanced(result) }
+  claim if succeeds { result.count(symbol => symbol is :part(_)) <= max_parts }
 
-  var next: Plant = []
+  var next: Plant = [], parts = 0
   for at in 0..last_week.survey.symbols.size {
     invariant depth(next) == depth(last_week.survey.symbols[..at])
+    invariant parts == next.count(symbol => symbol is :part(_)) <= max_parts
 
     grown = @successor(last_week, at)
+    parts += plant.count_parts(grown)
+    if parts > max_parts { fail TooManyParts {} }
     proof brackets.depths_add(next, grown)
     next.append(grown)
   }

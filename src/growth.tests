@@ -4,11 +4,10 @@ import ./trellis { Trellis }
 
 fn next_week(rules: List<Rule>, letters: Str) -> Plant {
   vine = Survey(spelled(letters))
-  Rules { rules }.grow(Scene {
-    survey: vine,
-    trellis: Trellis { width: 9.0, height: 9.0 },
-    week: 1,
-  })
+  Rules { rules }.grow(
+    Scene { survey: vine, trellis: Trellis { width: 9.0, height: 9.0 }, week: 1 },
+    10_000,
+  )
 }
 
 const blooms = Rule { line: 4, kind: :bud, replacement: Replacement([:fresh(:flower, [])]) }

@@ -3,15 +3,17 @@ import cli
 import io
 import system
 import ./garden { Garden, Natural }
+import ./growth { PartLimit }
 import ./pruning { Plan }
 import ./report { Report }
 import ./season
 
 // Grows a model vine by the rules in a garden file, and prunes it by the file's plans.
 data Options {
-  seed: Natural?,   // use this seed, and not the file's
-  weeks: Natural?,  // grow for this many weeks, and not the file's
-  svg: cli.File?,   // also draw a picture, in this file
+  seed: Natural?,                                   // use this seed, and not the file's
+  weeks: Natural?,                                  // grow for this many weeks, and not the file's
+  svg: cli.File?,                                   // also draw a picture, in this file
+  max_parts: PartLimit = garden.default_max_parts,  // stop if a vine has more parts than this
   command: Command,
 }
 
@@ -60,7 +62,12 @@ fn read_garden(file: cli.File, options: Options) -> Garden {
     }
   }
 
-  Garden { ..setup, seed: options.seed else setup.seed, weeks: options.weeks else setup.weeks }
+  Garden {
+    ..setup,
+    seed: options.seed else setup.seed,
+    weeks: options.weeks else setup.weeks,
+    max_parts: options.max_parts,
+  }
 }
 
 fn find_plan(setup: Garden, name: Str) -> Plan {

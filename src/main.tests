@@ -133,6 +133,69 @@ test "each failure has its message and exit code" with scenarios {
   })
 }
 
+const doubling = """
+  trellis 60 by 60 weeks 3
+  start Tip(angle = 10)
+  rule Tip -> Stem(length = 15) [Tip(angle = angle + 30)] self
+  plan bare week 3: pinch
+  """
+
+fn too_many(limit: Int, place: Str) -> CommandResult {
+  refusal(1, "the vine has more parts than the limit of {limit} (--max-parts {limit}), in {place}")
+}
+
+test "a vine may have just --max-parts parts, counted before the week's cuts" with scenarios {
+  with_tool(() => {
+    write_file("g", doubling)
+    (command, plan) = each(("grow g --plan bare", "bare"), ("compare g", "unpruned"))
+    expect run_command("{command} --max-parts 15") == run_command(command)
+    expect run_command("{command} --max-parts 14 --svg out.svg")
+      == too_many(14, "week 3 of plan {plan} with seed 1")
+    expect read_file("out.svg") is none
+    expect run_command("grow g --max-parts 15").stdout.ends_with("""
+         0     1        0              0        0     0
+         1     2        0              0        3     0
+         2     4        0              0        8     0
+         3     8        0              0       18     0
+
+      """)
+  })
+}
+
+test "the limit covers the starting plant, and every plan and seed" with scenarios {
+  with_tool(() => {
+    write_file("g", "trellis 9 by 9 weeks 0 start [[Bud]] [] Tip")
+    expect run_command("grow g --max-parts 2").exit_code == 0
+    expect run_command("grow g --max-parts 1") == too_many(1, "week 0 of plan unpruned with seed 1")
+
+    write_file(
+      "g",
+      """
+        trellis 9 by 9 weeks 2 start Bud Tip
+        rule Bud when above is nothing chance 10% -> Tip Tip Tip
+        plan pinched week 1: pinch
+        """,
+    )
+    seed = List.filled_by(100, at => at + 1).first_where(each => {
+      run_command("grow g --plan pinched --max-parts 2 --seed {each}").exit_code == 1
+    }) else panic("no seed wakes the bud")
+
+    expect seed > 1
+    expect run_command("compare g --runs 100 --max-parts 2")
+      == too_many(2, "week 2 of plan pinched with seed {seed}")
+  })
+}
+
+test "--max-parts is a whole number from 1" with scenarios {
+  with_tool(() => {
+    refused =
+      run_command("{each("grow", "compare")} pole --max-parts {each("0", "-1", "1.5", "x")}")
+    expect refused.exit_code == 2
+      and refused.stdout == ""
+      and refused.stderr.contains("--max-parts")
+  })
+}
+
 // Changes one byte of the example, or truncates it there.
 test "a damaged file is refused or grown, and never crashes" (position: u16, new_byte: u8?) {
   var input = copy example

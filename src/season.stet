@@ -1,6 +1,7 @@
 // Grows a garden's vine week by week, under one plan.
 import ./formula { Fault, Problem, Scene }
 import ./garden { Garden }
+import ./growth { TooManyParts }
 import ./luck { Luck }
 import ./plant { Part, Plant }
 import ./pruning { Dice, Plan }
@@ -27,15 +28,20 @@ pub fn run(setup: Garden, plan: Plan, seed: u64, visit: fn(Week)) -> Week uses n
 
     week
   } catch cause {
-    (line, reason) = match cause {
+    (line, reason): (Int?, Text) = match cause {
       Fault(fault) => (some(fault.line), fault.problem.message)
       TooLong(_) => (none, "the vine is too long to measure")
+      TooManyParts(_) => (none, too_many_parts(setup.max_parts))
     }
 
     fail Stopped { plan: plan.name, seed, week: number, line, reason }
   }
 
   last
+}
+
+fn too_many_parts(limit: Int) -> Text {
+  "the vine has more parts than the limit of {limit.with_commas()} (--max-parts {limit})"
 }
 
 // The starting plant sprouts from a bud at the root, as if by a rule.
@@ -46,12 +52,13 @@ fn sow(setup: Garden, seed: u64) -> Week {
     fail Fault { line: setup.start.line, problem }
   }
 
+  if plant.count_parts(seedling) > setup.max_parts { fail TooManyParts {} }
   Week { ..pot, vine: Survey(seedling) }
 }
 
 fn Week.next(self, setup: Garden, plan: Plan) -> Week {
   number = @number + 1
-  grown = setup.rules.grow(Scene { ..@scene(setup), week: number })
+  grown = setup.rules.grow(Scene { ..@scene(setup), week: number }, setup.max_parts)
   var week = Week { number, vine: Survey(grown), cuts: 0 }, dice = Dice {}
   for step in plan.steps {
     if not step.schedule.includes(number) { continue }

@@ -67,6 +67,17 @@ test "a season that stops says where and when" {
   expect story("weeks 9 start Stem(length = -1)") fails Stopped { week: 0, line: some(2), .. }
 }
 
+test "a season stops in just the first week that grows too many parts" (seed: u64, limit: u8) {
+  setup = garden.parse("trellis 60 by 60 {twins}")
+  var sizes = List<Int>()
+  _ = run(setup, setup.plans[0], seed, week => sizes.push(parts(week).size))
+
+  limited = Garden { ..setup, max_parts: Int(limit) + 1 }
+  var stopped_in: Int? = none
+  _ = run(limited, setup.plans[0], seed, _ => {}) catch stop { stopped_in = stop.week }
+  expect stopped_in == sizes.find_where(size => size > limited.max_parts)
+}
+
 const twins = """
   weeks 6
   value twin = 0

@@ -35,3 +35,32 @@ grep -Eq '^topped +0 +0 +0 +1 +1$' out
 grep -Eq '^felled +0 +0 +0 +1 +1$' out
 "$PROGRAM" grow deep.vine --plan trimmed --svg deep.svg > out
 grep -Eq '^ +2 +0 +0 +0 +10 +0$' out
+
+# Expects a runaway vine to be stopped in a week, by the usual limit.
+expect_stop() {
+  week=$1
+  shift
+  code=0
+  "$PROGRAM" "$@" --svg runaway.svg > out 2> err || code=$?
+  [ "$code" = 1 ]
+  [ ! -s out ]
+  [ ! -e runaway.svg ]
+  grep -q "1,000,000 .*--max-parts.* week $week of plan unpruned with seed 1" err
+}
+
+cat > doubling.vine <<'END'
+trellis 60 by 60 weeks 30
+start Tip
+rule Tip -> Stem(length = 5) [Tip(angle = angle + 30)] self
+END
+expect_stop 19 grow doubling.vine
+
+# Week 2 has just a million parts, and week 3 would have a billion.
+awk 'BEGIN {
+  print "trellis 60 by 60 weeks 3 start Tip rule Tip ->"
+  for (i = 0; i < 1000; i++) print "Tip"
+}' > thousandfold.vine
+
+"$PROGRAM" grow thousandfold.vine --weeks 2 > out
+grep -Eq '^ +2 +1000000 ' out
+expect_stop 3 compare thousandfold.vine
