@@ -164,6 +164,7 @@ fn Draft.rule(edit self, line: Int) -> Rule {
 
 // `subject` is the kind of part that's being rewritten, or none for the starting plant.
 fn Draft.replacement(edit self, subject: Kind?) -> Replacement {
+  start = @reader.here()
   var pieces = List<Piece>(), depth = 0
   loop {
     invariant depth >= 0 and growth.piece_depth(pieces) == depth
@@ -174,12 +175,14 @@ fn Draft.replacement(edit self, subject: Kind?) -> Replacement {
       pieces.push(:open)
     } else if depth > 0 and @reader.eat("]") {
       depth -= 1
-      pieces.push(:close)
+
+      // Empty brackets aren't parts, so they would fill memory without ever reaching the limit.
+      if pieces.last() is some(:open) { _ = pieces.pop() } else { pieces.push(:close) }
     } else if @reader.eat("self") {
       kind = subject else fail @error(at, "there's no `self` yet at the start")
       if pieces.any(piece => piece is :same(_)) { fail @error(at, "`self` can't be in two places") }
       pieces.push(:same(@settings(kind)))
-    } else if @reader.next_word().get(0) is some('A'..='Z') or pieces.is_empty() {
+    } else if @reader.next_word().get(0) is some('A'..='Z') or at == start {
       pieces.push(@fresh_part())
     } else if depth > 0 {
       fail @reader.expected("a part or `]`")

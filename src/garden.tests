@@ -22,6 +22,12 @@ test "statements may come in any order, and run over several lines" {
   expect read.rules.rules[0].replacement.pieces == [:open, :fresh(:leaf, []), :close, :same([])]
 }
 
+test "empty brackets are dropped as they're read" {
+  rules = parse("{basics} rule Bud -> [] [[] Leaf] [[]] rule Leaf -> []").rules.rules
+  expect rules[0].replacement.pieces == [:open, :fresh(:leaf, []), :close]
+  expect rules[1].replacement.pieces.is_empty()
+}
+
 test "a file needs a trellis, a number of weeks and a start" {
   expect complaint("") == "1:1: the file needs a line such as `trellis 90 by 120`"
   expect complaint("trellis 1 by 1") == "1:1: the file needs a line such as `weeks 12`"
