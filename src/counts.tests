@@ -95,3 +95,18 @@ test "a stem along the trellis's own edge counts its cells whole" {
 test "a half that's left over is rounded up" {
   expect cover_of("[{stem(10, 0)}] {stem(5, each(45, -45))}") == 2
 }
+
+test "cover grows by whole cells and by sides, week by week" {
+  setup = garden.parse("""
+    trellis 100 by 100 weeks 4
+    start {stem(30, 0)} Tip
+    rule Tip when week = 1 -> [{stem(20, -90)}] self
+    rule Tip when week = 2 -> [{stem(5, 45)}] [{stem(20, 180)}] self
+    rule Tip when week = 3 -> [{stem(30, 180)} {stem(50, -90)}] self
+    rule Tip when week = 4 -> {stem(70, 0)} self
+    """)
+
+  var covers = List<Int>()
+  _ = season.run(setup, setup.plans[0], 1, week => covers.push(of(week.vine, setup.trellis).cover))
+  expect covers == [3, 5, 6, 11, 17]
+}
