@@ -1,7 +1,10 @@
 # Notes
 
 ## Open questions
-None.
+- Two `random`s in one step's `where` take a part's rolls in turn, just as two steps do. So a cut
+  elsewhere that makes the part try the first can change what the second rolls. README.md counts this in
+  its one limit. Should each have its own roll? Then adding `(order = 1 and random(0, 1) < 0.3) or` to
+  the front of a `where` would change what the rest of it takes from other shoots, which today it doesn't.
 
 ## What must always hold
 1. Every part grows from last week's plant. None sees what another became this week.
