@@ -1,10 +1,9 @@
 # Notes
 
 ## Open questions
-- Two `random`s in one step's `where` take a part's rolls in turn, just as two steps do. So a cut
-  elsewhere that makes the part try the first can change what the second rolls. README.md counts this in
-  its one limit. Should each have its own roll? Then adding `(order = 1 and random(0, 1) < 0.3) or` to
-  the front of a `where` would change what the rest of it takes from other shoots, which today it doesn't.
+- A variant that goes wrong only as it grows, as `where height / n > 5` does when `n` is 0, stops the
+  whole search and is named, like any failure in `compare`. Only what would be refused as the file is
+  read is left out. Should a search pass over those too?
 
 ## What must always hold
 1. Every part grows from last week's plant. None sees what another became this week.
@@ -18,6 +17,9 @@
 7. A vine and its mirror image have the same cover.
 8. A step never spends one of its choices on a part that an earlier choice takes off.
 9. A vine with too many parts stops the command, before it takes much more memory than one at the limit.
+10. A variant grows, on every seed, exactly as that plan would if it were written out by hand.
+11. No plan that's within a search's limits and left off its list outranks one that's on it.
+12. A search doesn't hold every variant's plant in memory.
 
 ## Other rules
 - The counts are of all the tips, all the flowers, and the shoots that reach beyond the trellis. Tips and
@@ -27,8 +29,9 @@
 - Adding a `chance` or a `random` changes the rolls of those written after it: in the signals, in the
   start, or in the rules for the same kind of part. Adding a plan changes none.
 - Each part rolls its own `random` in a step's `where`, and a later step of that week gets its next
-  roll. The roll isn't used up if the tests without `random` settle the answer, in whatever order
-  they're written. So `random(0, 1) < 0.5 and order = 1` uses a roll only of the parts of order 1.
+  roll, as does a second `random` in the same step. The roll isn't used up if the tests without `random`
+  settle the answer, in whatever order they're written.
+  So `random(0, 1) < 0.5 and order = 1` uses a roll only of the parts of order 1.
   But `random(0, 1) < 0.5 * order` uses one of every part, even on the main stem.
 - `and` and `or` stop once they know the answer.
 - `-> nothing` drops just that part, and what was above it moves down. Only a cut takes what's beyond.
@@ -48,11 +51,20 @@
 - A chance outside 0% to 100%, a negative length, a division by zero or a number too large to hold
   stops the command, with no output but the message.
 - So does a starting plant, or a week's growth before its cuts, of more than `--max-parts` parts, which
-  is 1,000,000 unless it's given. Brackets aren't parts. `compare` stops at the first plan and seed that
-  has too many, even if that's `unpruned`. The starting plant is week 0.
+  is 1,000,000 unless it's given. Brackets aren't parts. `compare` and `search` stop at the first plan
+  and seed that has too many, even if that's `unpruned`. The starting plant is week 0.
 - In a formula, numbers that agree to ten digits are equal, and one less the other is 0. A `height` or
   an `across` within a millionth of a centimeter of 0 is 0. So `0.1 + 0.2 = 0.3`, as on paper.
 - In a formula, `50%` is just 0.5, even beside `height`. A trellis's size and a trim's height can't be
   percentages.
 - A formula may nest 200 deep.
 - The terminal's sketch leaves out leaves.
+- A try's name is spelled as a value's is, and two plans may use the same one. It can't be that of a value
+  or a signal anywhere in the file. `try`, `from` and `after` are still free as names.
+- A try's range is written in digits, and its `every` comes before its `after`. `every` counts from the
+  start of the range, whatever `after` leaves out.
+- The limit of 100,000 combinations is for each plan, and counts those that `after` leaves out.
+- In a `where`, a try's name can take a `%`, as its number could. It can't follow `above.` or `below.`.
+- A variant has one name, so `twice/02/6` is unknown. So is a variant that was left out.
+- Bloom counts week 0, and each later week after its cuts.
+- A search grows every seed of a plan that a limit has already dropped, so a failure there still stops it.
