@@ -3,9 +3,9 @@
 import scan
 import ./growth { Field, PartLimit, Piece, Replacement, Rule, Rules, Settings, Signal }
 import ./plant { Kind }
-import ./pruning { Action, Plan, Schedule, Selection, Step }
-import ./ranking { Count, Rank }
+import ./pruning { Plan }
 import ./reader { Reader }
+import ./steps
 import ./trellis { Trellis }
 
 const plan_name_bytes = ascii_set_where(c => c is 'a'..='z' | 'A'..='Z' | '0'..='9' | '_' | '-')
@@ -111,7 +111,7 @@ fn Draft.statement(edit self) {
       fail @error(at, "a week's cuts need a `plan` line above them")
     }
 
-    step = Step { line, schedule: @schedule(), action: @action() }
+    step = steps.read_step(edit @reader, line)
     @plans[@plans.size - 1].steps.push(step)
   } else {
     fail @reader.expected("trellis, weeks, seed, value, signal, start, rule, plan or week")
@@ -237,46 +237,4 @@ fn Draft.plan_name(edit self, line: Int) -> Text {
   }
 
   name
-}
-
-// Reads `3:`, `3 to 9:`, `3 onward:` or `3 to 9 every 2:`.
-fn Draft.schedule(edit self) -> Schedule {
-  first = @reader.whole_number(1)
-  if @reader.eat(":") { return Schedule { first, last: first } }
-  last = if @reader.eat("to") {
-    @reader.whole_number(first)
-  } else if @reader.eat("onward") {
-    Int.max_value()
-  } else {
-    fail @reader.expected("`:`, `to` or `onward`")
-  }
-
-  interval = if @reader.eat("every") { @reader.whole_number(1) } else { 1 }
-  @reader.demand(":")
-  Schedule { first, last, interval }
-}
-
-fn Draft.action(edit self) -> Action {
-  if @reader.eat("pinch") { return :remove(@selection(:tip)) }
-  if @reader.eat("cut") { return :remove(@selection(none)) }
-  if not @reader.eat("trim") { fail @reader.expected("pinch, cut or trim") }
-  @reader.demand("to")
-  if @reader.eat("trellis") { return :trim_to_trellis }
-  if not @reader.eat("height") { fail @reader.expected("`trellis` or `height`") }
-  :trim_to_height(@reader.centimeters())
-}
-
-// Reads `2 highest Stem where order > 0`. The kind is left out if it's `implied`.
-fn Draft.selection(edit self, implied: Kind?) -> Selection {
-  var only: (Rank, Count)? = none
-  if @reader.input.skip_to_token() is some('0'..='9') {
-    count = @reader.whole_number(1)
-    rank = Rank.all.first_where(each => @reader.eat(each.name))
-      else fail @reader.expected("highest, lowest or oldest")
-    only = (rank, count)
-  }
-
-  var selection = Selection { kind: implied else @reader.kind(), only }
-  if @reader.eat("where") { selection.condition = @reader.condition() }
-  selection
 }

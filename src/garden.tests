@@ -1,3 +1,5 @@
+import ./pruning { Schedule, Selection, Step }
+
 const basics = "trellis 90 by 120 weeks 3 start Tip\n"
 
 fn complaint(text: Str) -> Text {

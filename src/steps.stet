@@ -1,0 +1,52 @@
+// Reads the steps of a pruning plan.
+import ./plant { Kind }
+import ./pruning { Action, Schedule, Selection, Step }
+import ./ranking { Count, Rank }
+import ./reader { Reader }
+
+// Reads what follows the word `week`.
+pub fn read_step(edit reader: Reader, line: Int) -> Step {
+  Step { line, schedule: read_schedule(edit reader), action: read_action(edit reader) }
+}
+
+// Reads `3:`, `3 to 9:`, `3 onward:` or `3 to 9 every 2:`.
+fn read_schedule(edit reader: Reader) -> Schedule {
+  first = reader.whole_number(1)
+  if reader.eat(":") { return Schedule { first, last: first } }
+  last = if reader.eat("to") {
+    reader.whole_number(first)
+  } else if reader.eat("onward") {
+    Int.max_value()
+  } else {
+    fail reader.expected("`:`, `to` or `onward`")
+  }
+
+  interval = if reader.eat("every") { reader.whole_number(1) } else { 1 }
+  reader.demand(":")
+  Schedule { first, last, interval }
+}
+
+fn read_action(edit reader: Reader) -> Action {
+  if reader.eat("pinch") { return :remove(read_selection(edit reader, :tip)) }
+  if reader.eat("cut") { return :remove(read_selection(edit reader, none)) }
+  if not reader.eat("trim") { fail reader.expected("pinch, cut or trim") }
+  reader.demand("to")
+  if reader.eat("trellis") { return :trim_to_trellis }
+  if not reader.eat("height") { fail reader.expected("`trellis` or `height`") }
+  :trim_to_height(reader.centimeters())
+}
+
+// Reads `2 highest Stem where order > 0`. The kind is left out if it's `implied`.
+fn read_selection(edit reader: Reader, implied: Kind?) -> Selection {
+  var only: (Rank, Count)? = none
+  if reader.input.skip_to_token() is some('0'..='9') {
+    count = reader.whole_number(1)
+    rank = Rank.all.first_where(each => reader.eat(each.name))
+      else fail reader.expected("highest, lowest or oldest")
+    only = (rank, count)
+  }
+
+  var selection = Selection { kind: implied else reader.kind(), only }
+  if reader.eat("where") { selection.condition = reader.condition() }
+  selection
+}
