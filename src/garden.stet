@@ -1,12 +1,14 @@
 // A garden file: the trellis, the rules that the vine grows by, and the pruning plans. README.md
 // describes the language.
 import scan
+import ./catalog { Catalog, WrittenPlan, WrittenStep }
 import ./growth { Field, PartLimit, Piece, Replacement, Rule, Rules, Settings, Signal }
 import ./plant { Kind }
 import ./pruning { Plan }
 import ./reader { Reader }
 import ./steps
 import ./trellis { Trellis }
+import ./tries { Try }
 
 const plan_name_bytes = ascii_set_where(c => c is 'a'..='z' | 'A'..='Z' | '0'..='9' | '_' | '-')
 
@@ -21,7 +23,8 @@ pub data Garden {
   values: List<F64>,  // what each value and signal starts as
   start: Start,
   rules: Rules,
-  plans: List<Plan>,                         // The first is always `unpruned`.
+  catalog: Catalog,                          // The first plan is always `unpruned`.
+  plans: List<Plan>,                         // the first variant of each
   max_parts: PartLimit = default_max_parts,  // Only the command line can change this.
 }
 
@@ -37,7 +40,9 @@ type Draft {
   values: Map<Int, F64> = Map(),  // by slot
   start: Start? = none,
   rules: Rules = Rules {},
-  plans: List<Plan> = [Plan { name: "unpruned" }],
+  plans: List<WrittenPlan> = [WrittenPlan { name: "unpruned" }],
+  plan_places: List<Size> = [0],        // where each plan begins
+  try_places: List<(Text, Size)> = [],  // where each try is named
 }
 
 pub fn parse(text: Str) -> Garden {
@@ -59,6 +64,21 @@ fn Draft.finish(self) -> Garden {
     )
   }
 
+  // This waits until now, since a value or a signal may be declared below the try.
+  for (name, at) in @try_places {
+    if @reader.names.any(((other, _)) => other == name) {
+      fail @error(at, "there's already a value or signal called `{name}`")
+    }
+  }
+
+  written = Catalog { plans: @plans, names: @reader.names }
+  var plans = List<Plan>()
+  for index, plan in written.plans {
+    first = written.first_variant(written.candidates_of(index))
+      else fail @error(@plan_places[index], "every variant of plan `{plan.name}` is left out")
+    plans.push(first)
+  }
+
   Garden {
     trellis: @trellis else fail @missing("trellis 90 by 120"),
     weeks: @weeks else fail @missing("weeks 12"),
@@ -66,7 +86,8 @@ fn Draft.finish(self) -> Garden {
     values,
     start: @start else fail @missing("start Tip"),
     rules: @rules,
-    plans: @plans,
+    catalog: written,
+    plans,
   }
 }
 
@@ -105,16 +126,14 @@ fn Draft.statement(edit self) {
   } else if @reader.eat("rule") {
     @rules.rules.push(@rule(line))
   } else if @reader.eat("plan") {
-    @plans.push(Plan { name: @plan_name(line) })
+    @plans.push(WrittenPlan { name: @plan_name(line) })
+    @plan_places.push(at)
+  } else if @reader.eat("try") {
+    @add_try(at)
   } else if @reader.eat("week") {
-    if @plans.size == 1 {
-      fail @error(at, "a week's cuts need a `plan` line above them")
-    }
-
-    step = steps.read_step(edit @reader, line)
-    @plans[@plans.size - 1].steps.push(step)
+    @add_step(at, line)
   } else {
-    fail @reader.expected("trellis, weeks, seed, value, signal, start, rule, plan or week")
+    fail @reader.expected("trellis, weeks, seed, value, signal, start, rule, plan, try or week")
   }
 }
 
@@ -237,4 +256,51 @@ fn Draft.plan_name(edit self, line: Int) -> Text {
   }
 
   name
+}
+
+// Reads `b from 2 to 6 every 2 after a`.
+fn Draft.add_try(edit self, at: Size) {
+  if @plans.size == 1 { fail @error(at, "a try needs a `plan` line above it") }
+  edit plan = @plans[@plans.size - 1]
+  if not plan.steps.is_empty() {
+    fail @error(at, "a plan's tries have to come before its steps")
+  }
+
+  name_at = @reader.here()
+  name = @reader.eat_own_word() else fail @reader.expected("a name of your own, in small letters")
+  if plan.tries.any(other => other.name == name) {
+    fail @error(name_at, "this plan already has a try called `{name}`")
+  }
+
+  @reader.demand("from")
+  first = @reader.whole_number(0)
+  @reader.demand("to")
+  last = @reader.whole_number(first)
+  interval = if @reader.eat("every") { @reader.whole_number(1) } else { 1 }
+  var after: Int? = none
+  if @reader.eat("after") {
+    after = plan.tries.find_where(earlier => @reader.eat(earlier.name))
+      else fail @reader.expected("the name of an earlier try in this plan")
+  }
+
+  @try_places.push((name, name_at))
+  plan.tries.push(Try { name, first, last, interval, after })
+  plan.combinations = tries.count_combinations(plan.tries) else {
+    limit = tries.max_combinations.with_commas()
+    fail @error(at, "plan `{plan.name}` has more combinations than the limit of {limit}")
+  }
+}
+
+// Checks a step with its plan's numbers left open, and keeps its text for each variant to read.
+fn Draft.add_step(edit self, at: Size, line: Int) {
+  if @plans.size == 1 {
+    fail @error(at, "a week's cuts need a `plan` line above them")
+  }
+
+  edit plan = @plans[@plans.size - 1]
+  start = @reader.here()
+  for each in plan.tries { @reader.tried[each.name] = none }
+  _ = steps.read_step(edit @reader, line)
+  @reader.tried.clear()
+  plan.steps.push(WrittenStep { line, text: @reader.input.text_since(start) })
 }

@@ -122,3 +122,50 @@ test "a percentage is refused wherever it isn't a formula's or a value's plain n
 
   expect parse("{basics}value share = 25%").values == [0.25]
 }
+
+test "a mistake in an open plan is named, with its place" {
+  open = "plan p try a from 1 to 2"
+  (text, expected) = each(
+    ("try a from 1 to 2", "1: a try needs a `plan` line above it"),
+    ("plan p week 1: pinch try a from 1 to 2", "22: a plan's tries have to come before its steps"),
+    (
+      "plan p try age from 1 to 2",
+      "12: expected a name of your own, in small letters, but found `age`",
+    ),
+    ("plan p try a from -1 to 2", "19: expected a whole number, but found `-`"),
+    ("plan p try a from 1 to 2.5", "24: `2.5` isn't a whole number"),
+    ("plan p try a from 3 to 2", "24: this number has to be at least 3"),
+    ("{open} every 0", "32: this number has to be at least 1"),
+    ("{open} after a", "32: expected the name of an earlier try in this plan, but found `a`"),
+    ("{open} try b from a to 3", "37: expected a whole number, but found `a`"),
+    ("{open} try a from 1 to 2", "30: this plan already has a try called `a`"),
+    ("value a = 1 {open}", "24: there's already a value or signal called `a`"),
+    ("{open} week a: pinch signal a = 1", "12: there's already a value or signal called `a`"),
+    ("{open} week a: water", "34: expected pinch, cut or trim, but found `water`"),
+    ("{open} week 0: pinch", "31: this number has to be at least 1"),
+    ("{open} week 1: trim to height a%", "49: this has to be in centimeters, and not a percentage"),
+    ("{open} week 1: pinch where below.a > 0", "52: there's no value or signal called `a`"),
+    ("{open} week 3 to a: pinch", "1: every variant of plan `p` is left out"),
+    ("{open} try b from 0 to 1 after a", "1: every variant of plan `p` is left out"),
+    (
+      "{open} try b from 0 to 50000 after a",
+      "26: plan `p` has more combinations than the limit of 100,000",
+    ),
+  )
+
+  expect complaint("{basics}{text}") == "2:{expected}"
+}
+
+test "a try's name belongs to its plan's steps" {
+  open = "{basics}plan p try a from 1 to 2 week a: pinch\n"
+  expect complaint("{open}plan q try a from 5 to 6 week a: pinch") == "none"
+  expect complaint("{open}plan q week a: pinch") == "3:13: expected a whole number, but found `a`"
+  expect complaint("{open}rule Tip chance a -> Bud")
+    == "3:17: there's no value or signal called `a`"
+  expect complaint("{open}value b = a") == "3:11: expected a number, but found `a`"
+}
+
+test "the words of a try are still free as names" {
+  name = each("try", "from", "to", "every", "after")
+  expect complaint("{basics}value {name} = 1 plan {name} week 1: pinch where {name} > 0") == "none"
+}

@@ -24,6 +24,10 @@ pub data Reader {
   // apart, so that a new plan or a rule for another kind leaves a part's luck as it was.
   topic: Text = "",
   rolls: Map<Text, Int> = Map(),
+
+  // While a step is being read, its plan's tries and the numbers that they stand for. One that's
+  // none is still open, and reads as the least number that's allowed in its place.
+  tried: Map<Text, Int?> = Map(),
 }
 
 pub fn Reader.new(text: Str) -> Reader {
@@ -84,9 +88,19 @@ pub fn Reader.centimeters(edit self) -> F64 {
   number
 }
 
+// Whether a try's name comes next, which can stand for any number.
+pub fn Reader.is_at_try(self) -> Bool { not @tried.is_empty() and @tried.has(@next_word()) }
+
+// Reads a number's digits, or a try's name and gives the digits that it stands for.
+fn Reader.digits(edit self, least: Int) -> Text {
+  if not @is_at_try() { return @input.eat_word(number_bytes) }
+  name: Text = @input.eat_word(word_bytes)
+  "{@tried[name] else least}"
+}
+
 fn Reader.plain_decimal(edit self) -> F64 {
   start = @here()
-  digits = @input.eat_word(number_bytes)
+  digits = @digits(0)
   if digits.is_empty() { fail @expected("a number") }
   if digits == "." or digits.count(".") > 1 {
     fail @input.error_at(start, "`{digits}` isn't a number")
@@ -97,7 +111,7 @@ fn Reader.plain_decimal(edit self) -> F64 {
 
 pub fn Reader.whole_number(edit self, least: Int) -> Int {
   start = @here()
-  digits = @input.eat_word(number_bytes)
+  digits = @digits(least)
   if digits.is_empty() { fail @expected("a whole number") }
   if digits.has('.') {
     fail @input.error_at(start, "`{digits}` isn't a whole number")
@@ -111,12 +125,18 @@ pub fn Reader.whole_number(edit self, least: Int) -> Int {
   number
 }
 
-// Reads the name of a value or a signal, if one comes next, and returns its slot.
-pub fn Reader.eat_name(edit self) -> Int? {
-  start = @here()
+// Reads a word that the gardener may use as a name, if one comes next.
+pub fn Reader.eat_own_word(edit self) -> Text? {
   word = @next_word()
   if word.get(0) is not some('a'..='z') or is_reserved(word) { return none }
   _ = @eat(word)
+  word
+}
+
+// Reads the name of a value or a signal, if one comes next, and returns its slot.
+pub fn Reader.eat_name(edit self) -> Int? {
+  start = @here()
+  word = try @eat_own_word()
   if @names.find_where(((name, _)) => name == word) is some(slot) { return slot }
   @names.push((word, start))
   @names.size - 1
@@ -229,7 +249,7 @@ fn Reader.atom(edit self) -> Formula {
     inner = @either()
     @demand(")")
     inner.body
-  } else if @input.peek_byte() is some(byte) and number_bytes.has(byte) {
+  } else if (@input.peek_byte() is some(byte) and number_bytes.has(byte)) or @is_at_try() {
     :number(:constant(@decimal()))
   } else if @eat("week") {
     :number(:week)

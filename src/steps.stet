@@ -2,7 +2,7 @@
 import ./plant { Kind }
 import ./pruning { Action, Schedule, Selection, Step }
 import ./ranking { Count, Rank }
-import ./reader { Reader }
+import ./reader { Reader, word_bytes }
 
 // Reads what follows the word `week`.
 pub fn read_step(edit reader: Reader, line: Int) -> Step {
@@ -36,10 +36,20 @@ fn read_action(edit reader: Reader) -> Action {
   :trim_to_height(reader.centimeters())
 }
 
+fn is_at_count(reader: Reader) -> Bool {
+  var ahead = copy reader.input
+  if ahead.skip_to_token() is some('0'..='9') { return true }
+  if not reader.is_at_try() { return false }
+
+  // A try may be called `where`, and is then a count only if a rank follows.
+  not ahead.eat_keyword("where", word_bytes)
+    or Rank.from_name(ahead.eat_word(word_bytes)) is not none
+}
+
 // Reads `2 highest Stem where order > 0`. The kind is left out if it's `implied`.
 fn read_selection(edit reader: Reader, implied: Kind?) -> Selection {
   var only: (Rank, Count)? = none
-  if reader.input.skip_to_token() is some('0'..='9') {
+  if is_at_count(reader) {
     count = reader.whole_number(1)
     rank = Rank.all.first_where(each => reader.eat(each.name))
       else fail reader.expected("highest, lowest or oldest")
