@@ -27,6 +27,18 @@ pub fn Catalog.candidates_of(self, plan: Size) -> List<Candidate> {
   List.filled_by(@plans[plan].combinations, combination => Candidate { plan, combination })
 }
 
+// All of a plan's candidates, or for a name such as `twice/2/6`, just that one.
+pub fn Catalog.candidates_called(self, name: Str) -> List<Candidate> {
+  (plan_name, numbers) = name.cut('/')
+  index = @plans.find_where(plan => plan.name == plan_name) else return []
+  plan = @plans[index]
+  @candidates_of(index).filter(candidate => {
+    numbers is none
+      or tries.combination(plan.tries, candidate.combination) is some(own)
+        and plan.variant_name(own) == name
+  })
+}
+
 // Returns none if the variant is left out.
 pub fn Catalog.variant(self, candidate: Candidate) -> Plan? {
   plan = @plans[candidate.plan]

@@ -22,7 +22,7 @@ type Command =
   | compare(file: cli.File, Compare)  // set every plan side by side
 
 data Grow {
-  plan: Text = "unpruned",  // the plan to follow
+  plan: Text = "unpruned",  // the plan or variant to follow
 }
 
 data Compare {
@@ -71,12 +71,17 @@ fn read_garden(file: cli.File, options: Options) -> Garden {
 }
 
 fn find_plan(setup: Garden, name: Str) -> Plan {
-  setup.plans.first_where(plan => plan.name == name) else {
-    names = setup.plans.map(plan => plan.name).join(", ")
-    fail Failure {
-      exit_code: bad_request,
-      message: "there's no plan called `{name}`, only {names}",
-    }
+  setup.catalog.first_variant(setup.catalog.candidates_called(name))
+    else fail Failure { exit_code: bad_request, message: no_such_plan(setup, name) }
+}
+
+fn no_such_plan(setup: Garden, name: Str) -> Text {
+  names = setup.catalog.plans.map(plan => plan.name)
+  (plan_name, _) = name.cut('/')
+  if names.any(each => each == plan_name) {
+    "plan `{plan_name}` has no variant called `{name}`"
+  } else {
+    "there's no plan called `{name}`, only {names.join(", ")}"
   }
 }
 

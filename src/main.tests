@@ -196,6 +196,166 @@ test "--max-parts is a whole number from 1" with scenarios {
   })
 }
 
+const forked = """
+  trellis 50 by 50 weeks 9
+  start Tip(angle = 3)
+  rule Tip -> Stem(length = 9) [Bud(angle = angle - 38)] [Bud(angle = angle + 41)] self
+  rule Bud when below.above is nothing -> Tip
+  rule Bud when age >= 3 -> Flower
+  rule Flower when age >= 1 -> nothing
+  plan once week 2: pinch
+  plan twice
+    try a from 1 to 3
+    try b from 2 to 6 every 2 after a
+    week a: pinch
+    week b: pinch
+  """
+
+// Runs a command on a garden, which is in the file g.
+fn run_on(text: Str, command: Str) -> CommandResult {
+  write_file("g", text)
+  run_command(command)
+}
+
+test "grow follows the variant that's named" with scenarios {
+  with_tool(() => {
+    expect run_on(forked, "grow g --plan twice/2/6").stdout == """
+      Plan twice/2/6, seed 1
+
+      week 9
+                   ^
+                   |                       ^
+                   |                       |
+           :.......o......................|..:
+      ^    :      |                       o  :
+       -----o-    |                       |  :
+           :  ----|                       |  :
+           :       \\                      ------o-----^
+           :        \\                  ///   :
+           :         *\\              */      :
+           :           \\           //        :
+           :            \\*        /          :
+           :              \\     /*           :
+           :               \\\\ //             :
+           :                 /               :
+           :                 |               :
+           :                |                :
+           :                |                :
+           :                |                :
+           :                |                :
+           :................|................:
+
+      ^ tip   * flower   o bud   : trellis
+
+      week  tips  flowers  shoots beyond  cover %  cuts
+         0     1        0              0        0     0
+         1     1        0              0        2     0
+         2     0        0              0        4     1
+         3     2        0              0        4     0
+         4     2        0              0        9     0
+         5     2        2              0       14     0
+         6     0        2              0       19     2
+         7     4        0              0       19     0
+         8     4        4              1       26     0
+         9     4        8              4       26     0
+
+      """
+  })
+}
+
+test "compare and grow take an open plan's first variant, under its own name" with scenarios {
+  with_tool(() => {
+    expect run_on(forked, "compare g").stdout == """
+      Week 9, seed 1
+
+      unpruned                                      once
+                          ^
+                          |
+                          |
+                          o
+                          |
+                          o
+                          |                         ^\\
+                          |                           \\                                      ^
+                         o                             o\\                                  //
+         :...............|.............:               :.\\...........................:   o/
+         :               |             :               :  o                          : //
+         :               *             :               :   \\\\                        o/
+         :               |             :               :     o                     //:
+         :               *             :               :      \\                  /o  :
+         :               |             :               :       \\*              //    :
+         :               |             :               :         \\           /*      :
+         :               |             :               :          \\*       //        :
+         :               |             :               :            \\    /*          :
+         :              |              :               :             \\ //            :
+         :              |              :               :              /              :
+         :              |              :               :              |              :
+         :              |              :               :              |              :
+         :              |              :               :              |              :
+         :              |              :               :              |              :
+         :..............|..............:               :..............|..............:
+
+      twice/1/2
+
+
+
+
+
+
+
+
+
+         :.............................:
+         :                             :
+         :                             :
+         :                             :
+         :                             :
+         :                             :
+         :                             :
+         :                             :
+         :                             :
+         :                             :
+         :                             :
+         :                             :
+         :              |              :
+         :              |              :
+         :              |              :
+         :..............|..............:
+
+      ^ tip   * flower   o bud   : trellis
+
+      plan       tips  flowers  shoots beyond  cover %  cuts
+      unpruned      1        4              1       10     0
+      once          2        8              2       24     1
+      twice/1/2     0        0              0        2     3
+
+      """
+    expect run_command("grow g --plan twice") == run_command("grow g --plan twice/1/2")
+    expect run_command("grow g --plan twice").stdout.starts_with("Plan twice/1/2, seed 1\n")
+  })
+}
+
+test "a variant that's unknown or left out is refused" with scenarios {
+  with_tool(() => {
+    text = "{forked}\nplan zero try a from 0 to 1 week a: pinch"
+    (plan, numbers) = each(
+      ("twice", "2/5"),
+      ("twice", "2/2"),
+      ("twice", "2"),
+      ("twice", "2/6/1"),
+      ("twice", "02/6"),
+      ("twice", ""),
+      ("once", "2"),
+      ("zero", "0"),
+    )
+
+    expect run_on(text, "grow g --plan {plan}/{numbers}")
+      == refusal(2, "plan `{plan}` has no variant called `{plan}/{numbers}`")
+    expect run_command("grow g --plan thrice/1")
+      == refusal(2, "there's no plan called `thrice/1`, only unpruned, once, twice, zero")
+  })
+}
+
 // Changes one byte of the example, or truncates it there.
 test "a damaged file is refused or grown, and never crashes" (position: u16, new_byte: u8?) {
   var input = copy example
