@@ -1,4 +1,7 @@
-import ./garden
+import random { Rng }
+import ./garden { Garden }
+import ./plant { Plant }
+import ./season
 
 // The steps are all on one line, so that their line numbers don't tell them apart.
 fn read(plan: Str) -> Catalog {
@@ -52,4 +55,83 @@ test "a garden follows each plan's first variant that isn't left out" {
     """)
 
   expect setup.plans.map(plan => plan.name) == ["unpruned", "open/1/2", "closed"]
+}
+
+const lucky = """
+  trellis 30 by 30 weeks 5
+  signal auxin = if self is Tip then 1 else 0.5 * above.auxin
+  start [Tip(angle = -20)] Tip
+  rule Tip -> Stem(length = random(5, 12)) [Bud(angle = random(-90, 90))] self
+  rule Bud when below.auxin < 0.6 chance 50% -> Tip
+  rule Bud chance 30% -> Flower
+  plan other try a from 4 to 5 week a: pinch where random(0, a) < 2
+  """
+
+const times: List<Text> = ["_", "_ to _", "_ onward", "_ to _ every _", "_ onward every _"]
+
+const actions: List<Text> = [
+  "pinch",
+  "pinch _ highest",
+  "cut _ lowest Bud where auxin < _ / 4",
+  "cut _ oldest Stem where order >= _ or height > 6 * _",
+  "pinch where random(0, 0.05) < _% and random(-_, 3) < late",
+  "cut Flower where (if week > _ then age else _) >= 1",
+  "trim to height _",
+]
+
+// Each number is a digit, or the placeholder of a try.
+fn some_steps(edit dice: Rng) -> Text {
+  var text = ""
+  for _ in 0..dice.between(1, 3) {
+    step = "\nweek {times[dice.below(times.size)]}: {actions[dice.below(actions.size)]}"
+    for letter in step.chars {
+      if letter == '_' {
+        text.add(["@a", "@b", "@a", "@b", "2", "3"][dice.below(6)])
+      } else {
+        text.push_char(letter)
+      }
+    }
+  }
+
+  text + "\nvalue late = 1"
+}
+
+// Each week's plant and cuts.
+fn story(setup: Garden, plan: Plan, seed: u64) -> List<(Plant, Int)> {
+  var weeks = List<(Plant, Int)>()
+  _ = season.run(setup, plan, seed, week => weeks.push((week.vine.symbols, week.cuts)))
+  weeks
+}
+
+test "a variant grows, or is left out, just as if it were written out by hand" (seed: u64) {
+  var dice = random.new(seed), expected = List<(Text, List<(Plant, Int)>)>()
+  template = some_steps(edit dice)
+  for a in 0..=3 {
+    for b in [0, 2, 4] {
+      by_hand = template.replace("@a", "{a}").replace("@b", "{b}")
+      alone = garden.parse("{lucky} plan p {by_hand}") catch _ { continue }
+      expected.push(("p/{a}/{b}", story(alone, alone.plans[2], seed)))
+    }
+  }
+
+  open = "plan p try a from 0 to 3 try b from 0 to 4 every 2 {template.replace("@", "")}"
+  setup = garden.parse("{lucky} {open}") catch _ {
+    expect expected.is_empty()
+    return
+  }
+
+  found = setup.catalog.candidates_of(2).filter_map(each => setup.catalog.variant(each))
+  expect not found.is_empty()
+  expect found.map(plan => (plan.name, story(setup, plan, seed))) == expected
+}
+
+test "generated open plans are mostly read" {
+  read_count = List.filled_by(100, seed => u64(seed)).count(seed => {
+    var dice = random.new(seed)
+    plan = "plan p try a from 0 to 3 try b from 0 to 4 {some_steps(edit dice).replace("@", "")}"
+    _ = garden.parse("{lucky} {plan}") catch _ { return false }
+    true
+  })
+
+  expect read_count > 80
 }
