@@ -50,7 +50,7 @@ pub fn of(vine: Survey, frame: Trellis) -> Counts {
   }
 }
 
-fn count_kind(symbols: [Symbol], kind: Kind) -> Int {
+pub fn count_kind(symbols: [Symbol], kind: Kind) -> Int {
   symbols.count(symbol => symbol is :part(part) and part.kind == kind)
 }
 

@@ -7,6 +7,7 @@ import ./growth { PartLimit }
 import ./pruning { Plan }
 import ./report { Report }
 import ./season
+import ./trial { Runs }
 
 // Grows a model vine by the rules in a garden file, and prunes it by the file's plans.
 data Options {
@@ -26,7 +27,7 @@ data Grow {
 }
 
 data Compare {
-  runs: report.Runs = 1,  // average over this many seeds
+  runs: Runs = 1,  // average over this many seeds
 }
 
 Options is cli.Cli { command as "COMMAND" }

@@ -1,24 +1,21 @@
 // Runs the seasons that a command asks for, and writes up what grew.
 import unicode { Align }
-import ./counts
+import ./counts { Counts }
 import ./garden { Garden }
 import ./picture
 import ./pruning { Plan }
 import ./season
 import ./sketch
-import ./survey { Survey }
+import ./trial { Outcome, Runs }
 import ./view { Panel }
 
 // `svg` is there if a picture was asked for.
 pub data Report { printout: Text, svg: Text? }
 
-pub type Runs = Int where it >= 1
-
 const columns: List<Text> = ["tips", "flowers", "shoots beyond", "cover %", "cuts"]
 
 // A number for each of the columns.
-fn figures(setup: Garden, vine: Survey, cuts: Int) -> List<Int> {
-  counted = counts.of(vine, setup.trellis)
+fn figures(counted: Counts, cuts: Int) -> List<Int> {
   [counted.tips, counted.flowers, counted.shoots_beyond, counted.cover, cuts]
 }
 
@@ -26,7 +23,8 @@ fn figures(setup: Garden, vine: Survey, cuts: Int) -> List<Int> {
 pub fn diary(setup: Garden, plan: Plan, wants_picture: Bool) -> Report uses nothing {
   var panels = List<Panel>(), rows = List<List<Text>>()
   last = season.run(setup, plan, u64(setup.seed), week => {
-    rows.push(row("{week.number}", figures(setup, week.vine, week.cuts).map(figure => "{figure}")))
+    counted = counts.of(week.vine, setup.trellis)
+    rows.push(row("{week.number}", figures(counted, week.cuts).map(figure => "{figure}")))
     if wants_picture { panels.push(week_panel(week)) }
   })
 
@@ -43,33 +41,31 @@ fn week_panel(week: season.Week) -> Panel { Panel { title: "week {week.number}",
 // Every plan, at the end of the season. Each is grown from the same `runs` seeds, counting up from
 // the garden's, and drawn as it grew from the first.
 pub fn comparison(setup: Garden, runs: Runs, wants_picture: Bool) -> Report uses nothing {
-  first_seed = u64(setup.seed)
-  last_seed = first_seed + u64(runs - 1)
   var panels = List<Panel>(), rows = List<List<Text>>()
   for plan in setup.plans {
-    var samples = List.filled(columns.size, List<Int>())
-    for seed in first_seed..=last_seed {
-      var cuts = 0
-      last = season.run(setup, plan, seed, week => cuts += week.cuts)
-      for column, figure in figures(setup, last.vine, cuts) { samples[column].push(figure) }
-      if seed == first_seed { panels.push(Panel { title: plan.name, vine: last.vine }) }
-    }
-
-    rows.push(row(plan.name, samples.map(sample => summary(sample))))
+    outcomes = trial.run(setup, plan, runs, vine => panels.push(Panel { title: plan.name, vine }))
+    rows.push(row(plan.name, summaries(outcomes)))
   }
 
-  note: Text = if runs > 1 {
-    "Mean (least-most) of seeds {first_seed} to {last_seed}\n"
-  } else {
-    ""
-  }
-
-  title = "Week {setup.weeks}, seed {first_seed}"
+  note: Text = if runs > 1 { "{seeds_note(setup, runs)}\n" } else { "" }
+  title = last_week_title(setup)
   drawing = sketch.draw(setup.trellis, panels)
   Report {
     printout: "{title}\n\n{drawing}\n{note}{tabulate("plan", :left, rows)}",
     svg: if wants_picture { picture.draw(title, setup.trellis, panels) } else { none },
   }
+}
+
+fn last_week_title(setup: Garden) -> Text { "Week {setup.weeks}, seed {setup.seed}" }
+
+fn seeds_note(setup: Garden, runs: Runs) -> Text {
+  "Mean (least-most) of seeds {setup.seed} to {trial.last_seed(setup, runs)}"
+}
+
+// A cell for each of the columns.
+fn summaries(outcomes: [Outcome]) -> List<Text> {
+  by_seed = outcomes.map(outcome => figures(outcome.last_week, outcome.cuts))
+  List.filled_by(columns.size, column => summary(by_seed.map(each => each[column])))
 }
 
 fn summary(sample: [Int]) -> Text {

@@ -1,6 +1,7 @@
 // Checks that each drawing and each row is of the plan, the week and the seed that it's labeled
 // with.
 import ./season { Week }
+import ./survey { Survey }
 
 const example: [u8] = embed "../examples/shankhapushpa.vine"
 
