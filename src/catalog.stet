@@ -27,6 +27,10 @@ pub fn Catalog.candidates_of(self, plan: Size) -> List<Candidate> {
   List.filled_by(@plans[plan].combinations, combination => Candidate { plan, combination })
 }
 
+pub fn Catalog.all_candidates(self) -> List<Candidate> {
+  List.filled_by(@plans.size, plan => @candidates_of(plan)).join([])
+}
+
 // All of a plan's candidates, or for a name such as `twice/2/6`, just that one.
 pub fn Catalog.candidates_called(self, name: Str) -> List<Candidate> {
   (plan_name, numbers) = name.cut('/')

@@ -6,7 +6,9 @@ import ./garden { Garden, Natural }
 import ./growth { PartLimit }
 import ./pruning { Plan }
 import ./report { Report }
+import ./search { Terms }
 import ./season
+import ./shortlist { Goal, Limits, Top }
 import ./trial { Runs }
 
 // Grows a model vine by the rules in a garden file, and prunes it by the file's plans.
@@ -21,6 +23,7 @@ data Options {
 type Command =
   | grow(file: cli.File, Grow)        // follow one plan, week by week
   | compare(file: cli.File, Compare)  // set every plan side by side
+  | search(file: cli.File, Search)    // try every plan and variant, and list the best
 
 data Grow {
   plan: Text = "unpruned",  // the plan or variant to follow
@@ -30,8 +33,18 @@ data Compare {
   runs: Runs = 1,  // average over this many seeds
 }
 
+data Search {
+  runs: Runs = 1,        // average over this many seeds
+  plan: Text?,           // try only this plan's variants, or this one variant
+  goal: Goal = :cover,   // what to rank the plans by
+  max_beyond: Natural?,  // drop a plan that ever ends with more shoots beyond the trellis
+  max_cuts: Natural?,    // drop a plan that ever makes more cuts in a season
+  top: Top = 10,         // list this many plans
+}
+
 Options is cli.Cli { command as "COMMAND" }
 Grow is cli.Cli { plan as "--plan NAME" }
+Search is cli.Cli { plan as "--plan NAME", goal as "--by" }
 
 data Failure { exit_code: u8, message: Text }
 
@@ -86,6 +99,19 @@ fn no_such_plan(setup: Garden, name: Str) -> Text {
   }
 }
 
+fn search_report(setup: Garden, asked: Search, wants_picture: Bool) -> Report {
+  candidates = if asked.plan is some(name) {
+    _ = find_plan(setup, name)  // This refuses a name that has no variant.
+    setup.catalog.candidates_called(name)
+  } else {
+    setup.catalog.all_candidates()
+  }
+
+  limits = Limits { shoots_beyond: asked.max_beyond, cuts: asked.max_cuts }
+  terms = Terms { runs: asked.runs, goal: asked.goal, limits, top: asked.top }
+  report.leaders(setup, search.run(setup, candidates, terms), terms, wants_picture)
+}
+
 fn make_report(options: Options) -> Report {
   wants_picture = options.svg is not none
   match options.command {
@@ -95,6 +121,7 @@ fn make_report(options: Options) -> Report {
     }
     :compare(file, compare) =>
       report.comparison(read_garden(file, options), compare.runs, wants_picture)
+    :search(file, asked) => search_report(read_garden(file, options), asked, wants_picture)
   }
 }
 

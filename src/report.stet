@@ -4,6 +4,7 @@ import ./counts { Counts }
 import ./garden { Garden }
 import ./picture
 import ./pruning { Plan }
+import ./search { Findings, Terms }
 import ./season
 import ./sketch
 import ./trial { Outcome, Runs }
@@ -31,7 +32,7 @@ pub fn diary(setup: Garden, plan: Plan, wants_picture: Bool) -> Report uses noth
   title = "Plan {plan.name}, seed {setup.seed}"
   drawing = sketch.draw(setup.trellis, [week_panel(last)])
   Report {
-    printout: "{title}\n\n{drawing}\n{tabulate("week", :right, rows)}",
+    printout: "{title}\n\n{drawing}\n{tabulate("week", :right, columns, rows)}",
     svg: if wants_picture { picture.draw(title, setup.trellis, panels) } else { none },
   }
 }
@@ -51,9 +52,49 @@ pub fn comparison(setup: Garden, runs: Runs, wants_picture: Bool) -> Report uses
   title = last_week_title(setup)
   drawing = sketch.draw(setup.trellis, panels)
   Report {
-    printout: "{title}\n\n{drawing}\n{note}{tabulate("plan", :left, rows)}",
+    printout: "{title}\n\n{drawing}\n{note}{tabulate("plan", :left, columns, rows)}",
     svg: if wants_picture { picture.draw(title, setup.trellis, panels) } else { none },
   }
+}
+
+// The plans that a search listed. It kept only their scores, so they're grown again.
+pub fn leaders(setup: Garden, found: Findings, terms: Terms, wants_picture: Bool) -> Report
+    uses nothing {
+  headline = "Plans tried: {found.tried}, kept: {found.kept}, best by {terms.goal.name}\n"
+  if found.listed.is_empty() { return Report { printout: headline, svg: none } }
+
+  var panels = List<Panel>(), rows = List<List<Text>>(), to_beat = List<Int>()
+  for place, plan in found.listed {
+    outcomes = trial.run(setup, plan, terms.runs, vine => {
+      if wants_picture { panels.push(Panel { title: plan.name, vine }) }
+    })
+
+    goals = outcomes.map(outcome => terms.goal.of(outcome))
+    if place == 0 { to_beat = goals }
+    bloom = summary(outcomes.map(outcome => outcome.bloom))
+    rows.push(row(plan.name, summaries(outcomes) + [bloom, won_tied_lost(goals, to_beat)]))
+  }
+
+  note: Text = if terms.runs > 1 { seeds_note(setup, terms.runs) } else { "Seed {setup.seed}" }
+  titles = columns + ["bloom", "won-tied-lost"]
+  Report {
+    printout: "{headline}\n{note}\n{tabulate("plan", :left, titles, rows)}",
+    svg: if wants_picture {
+      picture.draw(last_week_title(setup), setup.trellis, panels)
+    } else {
+      none
+    },
+  }
+}
+
+// Each list has a number for each seed.
+fn won_tied_lost(goals: [Int], to_beat: [Int]) -> Text {
+  var won = 0, tied = 0, lost = 0
+  for at, goal in goals {
+    if goal > to_beat[at] { won += 1 } else if goal == to_beat[at] { tied += 1 } else { lost += 1 }
+  }
+
+  "{won}-{tied}-{lost}"
 }
 
 fn last_week_title(setup: Garden) -> Text { "Week {setup.weeks}, seed {setup.seed}" }
@@ -80,9 +121,9 @@ fn row(label: Str, take cells: List<Text>) -> List<Text> {
   cells
 }
 
-fn tabulate(heading: Str, alignment: Align, take rows: List<List<Text>>) -> Text {
-  rows.insert(0, row(heading, columns))
-  var alignments = List.filled(columns.size + 1, Align.right)
+fn tabulate(heading: Str, alignment: Align, titles: [Text], take rows: List<List<Text>>) -> Text {
+  rows.insert(0, row(heading, titles))
+  var alignments = List.filled(titles.size + 1, Align.right)
   alignments[0] = alignment
   unicode.format_table(rows, alignments)
 }
