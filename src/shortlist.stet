@@ -72,10 +72,20 @@ pub fn best(scores: [Score], top: Top) -> List<Int> {
 
   var kept = List<Int>()
   for at, score in scores {
+    invariant every each in kept { 0 <= each < at and scores[each].is_kept }
+    invariant kept.all_distinct(each => each)
+
     if score.is_kept { kept.push(at) }
   }
 
   var ranked = kept.sorted_by(at => (-scores[at].goal, scores[at].cuts, at))
+  prove ranked.all_distinct(at => at)
+  prove every at in ranked { 0 <= at < scores.size and scores[at].is_kept }
+  prove every later in 0..ranked.size {
+    every earlier in 0..later { outranks(scores, ranked[earlier], ranked[later]) }
+  }
+
+  prove every at, score in scores { not score.is_kept or ranked.has(at) }
   ranked.truncate(top)
   ranked
 }
