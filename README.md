@@ -6,6 +6,7 @@ fills the trellis.
     stet build -o tmp/vine
     tmp/vine compare examples/shankhapushpa.vine --runs 100 --svg tmp/plans.svg
     tmp/vine grow examples/shankhapushpa.vine --plan pinch-twice --svg tmp/weeks.svg
+    tmp/vine search examples/shankhapushpa-search.vine --runs 100 --top 3
 
 `compare` sketches every plan's last week in the terminal, and counts what grew. One seed may be
 lucky, so `--runs` averages over many:
@@ -22,11 +23,38 @@ A *shoot* is the main stem or one side branch, and is *beyond* if any of it is o
 one where a stem runs along the trellis's own edge. Any other counts a half for each of its sides that
 some stem runs along, even partway, up to one whole. A plant's total is rounded up, before any average.
 
-`grow` follows one plan, and counts each week. Both commands take `--seed N` and `--weeks N`, and
-`--svg FILE` draws every plan, or every week, in a picture that a browser opens. Both stop, with no output
+`grow` follows one plan, and counts each week. Every command takes `--seed N` and `--weeks N`, and
+`--svg FILE` draws every plan, or every week, in a picture that a browser opens. Each stops, with no output
 and no picture, if the starting plant or a week's growth before its cuts has more than 1,000,000 parts.
 `--max-parts N` sets another limit. The exit code is 1 for that or for a mistake in the garden file, 2
 for a wrong option or a file that can't be read, and 3 if the output can't be written.
+
+## Searching
+`search` tries every plan, and every variant of an [open plan](#open-plans), on the same seeds. The search
+above asks when two pinches should come, before a final trim:
+
+    Plans tried: 73, kept: 73, best by cover
+
+    Mean (least-most) of seeds 1 to 100
+    plan            tips      flowers  shoots beyond       cover %        cuts         bloom  won-tied-lost
+    two/6/7    3.1 (0-5)  13.1 (6-20)      0.0 (0-0)  44.5 (34-54)   3.5 (2-6)  48.1 (30-68)        0-100-0
+    two/5/12  6.4 (3-10)    3.3 (0-8)      0.0 (0-0)  44.1 (33-54)  8.2 (6-11)   22.5 (9-35)        42-7-51
+    two/4/12  6.0 (3-11)    3.5 (0-7)      0.0 (0-0)  42.8 (27-53)  8.0 (5-10)  34.0 (13-48)        33-9-58
+
+*Bloom* is the season's display: the sum of the flowers column that `grow` prints. `won-tied-lost` counts
+the seeds on which a row's goal is above, equal to and below the first row's. Here the runner-up wins
+nearly as often as it loses, so the lead in cover means little. Plans rank by the goal's exact mean, then
+by fewer cuts, and then in the order written, with `unpruned` first.
+
+| Option | What it does |
+|-|-|
+| `--by cover`, `flowers` or `bloom` | sets the goal, which is cover unless it's given |
+| `--plan NAME` | tries only that plan's variants, or that one plan or variant |
+| `--max-beyond N` | drops a plan that ends with more shoots beyond the trellis, on any seed |
+| `--max-cuts N` | drops a plan that makes more cuts in the season, on any seed |
+| `--top N` | lists that many rows, and not 10 |
+| `--runs N` | averages over that many seeds |
+| `--svg FILE` | draws the listed rows, on the first seed. If no plan is kept, there's no picture |
 
 ## A garden file
 
@@ -97,6 +125,24 @@ order written, and each sees the plant as the one before left it.
 chosen, until they have enough or none is left. So `cut 2 lowest Stem where order = 1` takes two side
 shoots, while `cut 2 highest Stem` takes an upright vine's top two stems, in one cut.
 
+### Open plans
+Before its steps, a plan may name whole numbers to try, from 0 up:
+
+    plan twice
+      try a from 1 to 3
+      try b from 2 to 6 every 2 after a
+      week a: pinch
+      week b: pinch
+
+`every` and `after` are optional, and `after` keeps only numbers greater than an earlier try's. A name
+belongs to its plan, and can stand wherever a step has a number: in its time, count, height or `where`.
+It can't be the name of a value, a signal or another of the plan's tries.
+
+Each combination is a *variant*, named by its numbers, as in `twice/2/6`, and the last try varies fastest.
+One that would be refused if it were written out, such as `week 0` or `pinch 0 highest`, is left out. A
+plan needs at least one variant, and may have 100,000 combinations before any are left out.
+`grow --plan twice/2/6` follows that variant. `compare` and `grow --plan twice` take the first.
+
 ### Luck
 Plans are compared on the same luck. Every part has its own roll, each week, for each `chance` and
 `random` in the rules and signals, whichever others it tries. So a cut on one shoot doesn't change the
@@ -136,6 +182,10 @@ Proved, for every plant, with where each proof stops:
 - **Counts.** A vine's counts of tips, flowers and shoots beyond the trellis are right. Cover is only
   tested, and so is the check of whether one point is on the trellis, which these counts and the trims
   rely on.
+- **Searching.** Given each plan's counts on each seed, a plan is dropped just if some seed goes over a
+  limit. The list has as many of the others as were asked for, or all of them, in rank order, and none
+  that's left off outranks one that's on it. It's only tested that every variant is tried, that it's
+  scored on its own counts and bloom, and that the rows are those of the plans that were chosen.
 
 These are about steps that finish. That a season stops only for the mistakes in NOTES.md is only
 tested. So is the code that joins these together: taking the right steps in the right weeks, and
@@ -148,6 +198,9 @@ Only tested:
 - Whole seasons. Generated gardens, with their own rules, angles, trims, ranks and repeating steps, are
   compared each week with a separate model, part by part and in every count. The model has no luck, so
   chances and `random` are tested by how often they come up.
+- That a variant grows, or is left out, just as if it were written out by hand, for generated open plans.
+  Whole searches are compared with a model that writes each variant out. A search's memory was measured
+  by hand.
 - That rounding doesn't decide a comparison, a chance or a rank. Generated sums and shoots are checked
   against exact arithmetic.
 - That a cut on one shoot doesn't change another's luck, under generated rules and plans, even if a

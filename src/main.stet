@@ -37,8 +37,8 @@ data Search {
   runs: Runs = 1,        // average over this many seeds
   plan: Text?,           // try only this plan's variants, or this one variant
   goal: Goal = :cover,   // what to rank the plans by
-  max_beyond: Natural?,  // drop a plan that ever ends with more shoots beyond the trellis
-  max_cuts: Natural?,    // drop a plan that ever makes more cuts in a season
+  max_beyond: Natural?,  // drop a plan with more shoots beyond at the end, on any seed
+  max_cuts: Natural?,    // drop a plan with more cuts in the season, on any seed
   top: Top = 10,         // list this many plans
 }
 

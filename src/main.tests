@@ -532,7 +532,7 @@ test "a plan with too many combinations is a mistake in the file" with scenarios
 
 // Changes one byte of the example, or truncates it there.
 test "a damaged file is refused or grown, and never crashes" (position: u16, new_byte: u8?) {
-  var input = copy example
+  var input = concat([example, each("", two_pinches)])
   index = Int(position) % input.size
   if new_byte is some(byte) { input[index] = byte } else { input.truncate(index) }
   setup = garden.parse(input.utf8_lossy()) catch _ { return }

@@ -36,6 +36,31 @@ grep -Eq '^felled +0 +0 +0 +1 +1$' out
 "$PROGRAM" grow deep.vine --plan trimmed --svg deep.svg > out
 grep -Eq '^ +2 +0 +0 +0 +10 +0$' out
 
+# An open plan with as many combinations as it may have.
+cat > open.vine <<'END'
+trellis 90 by 120 weeks 6
+start Tip
+rule Tip -> Stem(length = 9) [Tip(angle = angle - 20)] Tip(angle = angle + 20)
+plan p
+  try a from 1 to 10
+  try n from 1 to 100
+  try h from 1 to 100
+  week a: pinch n highest
+  week 6: trim to height h
+END
+
+"$PROGRAM" search open.vine --plan p --top 100000 > out
+grep -q '^Plans tried: 100000, kept: 100000,' out
+[ "$(grep -c '^p/' out)" = 100000 ]
+"$PROGRAM" grow open.vine --plan p/6/63/100 > out
+grep -Eq '^ +6 +1 .* 63$' out
+"$PROGRAM" compare open.vine > out
+grep -q '^p/1/1/1 ' out
+
+"$PROGRAM" search bushy.vine --top 1 --svg bushy.svg > out
+grep -Eq '^unpruned +131072 ' out
+[ "$(grep -c 'class="tip"' bushy.svg)" = 131072 ]
+
 # Expects a runaway vine to be stopped in a week, by the usual limit.
 expect_stop() {
   week=$1
@@ -54,6 +79,7 @@ start Tip
 rule Tip -> Stem(length = 5) [Tip(angle = angle + 30)] self
 END
 expect_stop 19 grow doubling.vine
+expect_stop 19 search doubling.vine
 
 # Week 2 has just a million parts, and week 3 would have a billion.
 awk 'BEGIN {

@@ -37,6 +37,18 @@ pinch-twice     7.3 (3-11)   8.6 (3-15)      2.9 (1-5)  39.2 (25-50)   4.0 (4-4)
 pinch-and-trim   4.1 (1-8)  10.9 (5-21)      0.0 (0-0)  39.3 (23-50)  6.1 (4-10)
 END
 
+# This is the search in README.md.
+expect_exit 0 "$PROGRAM" search "${example%.vine}-search.vine" --runs 100 --top 3
+diff - out <<'END'
+Plans tried: 73, kept: 73, best by cover
+
+Mean (least-most) of seeds 1 to 100
+plan            tips      flowers  shoots beyond       cover %        cuts         bloom  won-tied-lost
+two/6/7    3.1 (0-5)  13.1 (6-20)      0.0 (0-0)  44.5 (34-54)   3.5 (2-6)  48.1 (30-68)        0-100-0
+two/5/12  6.4 (3-10)    3.3 (0-8)      0.0 (0-0)  44.1 (33-54)  8.2 (6-11)   22.5 (9-35)        42-7-51
+two/4/12  6.0 (3-11)    3.5 (0-7)      0.0 (0-0)  42.8 (27-53)  8.0 (5-10)  34.0 (13-48)        33-9-58
+END
+
 expect_exit 2 "$PROGRAM" grow missing
 expect_text err 'no such file or folder'
 
