@@ -1,9 +1,9 @@
 # Notes
 
 ## Open questions
-- A variant that goes wrong only as it grows, as `where height / n > 5` does when `n` is 0, stops the
-  whole search and is named, like any failure in `compare`. Only what would be refused as the file is
-  read is left out. Should a search pass over those too?
+- `pinch 2 highest back 20` passes over a tip that the first choice's cut takes off, such as one on a side
+  shoot just below the leader, and goes on to the next. The ticket says only that the rank reads the tip,
+  so this follows rule 8. Is that what's wanted?
 
 ## What must always hold
 1. Every part grows from last week's plant. None sees what another became this week.
@@ -20,6 +20,7 @@
 10. A variant grows, on every seed, exactly as that plan would if it were written out by hand.
 11. No plan that's within a search's limits and left off its list outranks one that's on it.
 12. A search doesn't hold every variant's plant in memory.
+13. Pinching one tip back takes just that length off its shoot, or all of the shoot if it's shorter.
 
 ## Other rules
 - The counts are of all the tips, all the flowers, and the shoots that reach beyond the trellis. Tips and
@@ -45,6 +46,9 @@
 - `where` narrows the parts before `highest`, `lowest` or `oldest` picks among them. Both are read once,
   before the step cuts anything. Heights within a millionth of a centimeter tie. A step that finds
   nothing to cut does nothing.
+- A pinch's length is measured before the step cuts anything, so two tips on one shoot don't add up: the
+  lower cut is made. A length of a millionth of a centimeter or less is a plain pinch.
+- A branch that's written before a shoot's first part isn't on that shoot, and stays when it goes whole.
 - `cuts` leaves out a cut that's beyond another of the same step. `compare` totals the season's cuts,
   and its other counts are of the last week alone.
 - With `--runs`, the drawings are of the first seed.
@@ -55,12 +59,13 @@
   and seed that has too many, even if that's `unpruned`. The starting plant is week 0.
 - In a formula, numbers that agree to ten digits are equal, and one less the other is 0. A `height` or
   an `across` within a millionth of a centimeter of 0 is 0. So `0.1 + 0.2 = 0.3`, as on paper.
-- In a formula, `50%` is just 0.5, even beside `height`. A trellis's size and a trim's height can't be
-  percentages.
+- In a formula, `50%` is just 0.5, even beside `height`. A trellis's size, a trim's height and a pinch's
+  length can't be percentages.
 - A formula may nest 200 deep.
 - The terminal's sketch leaves out leaves.
 - A try's name is spelled as a value's is, and two plans may use the same one. It can't be that of a value
   or a signal anywhere in the file. `try`, `from` and `after` are still free as names.
+- `back` is free as a name too. If a try is called that, `pinch back highest` reads it as the count.
 - A try's range is written in digits, and its `every` comes before its `after`. `every` counts from the
   start of the range, whatever `after` leaves out.
 - The limit of 100,000 combinations is for each plan, and counts those that `after` leaves out.
@@ -68,3 +73,5 @@
 - A variant has one name, so `twice/02/6` is unknown. So is a variant that was left out.
 - Bloom counts week 0, and each later week after its cuts.
 - A search grows every seed of a plan that a limit has already dropped, so a failure there still stops it.
+- A variant that goes wrong only as it grows, as `where height / n > 5` does when `n` is 0, stops the
+  whole search and is named. Only what would be refused as the file is read is left out.
