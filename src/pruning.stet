@@ -1,9 +1,11 @@
 // Pruning plans: when to cut, and where.
 import random { Rng }
+import ./choosing
 import ./cutting { Cut, Pruned }
 import ./formula { Condition, Fault, Scene }
 import ./plant { Kind }
-import ./ranking { Count, Rank, is_ascending, is_beyond }
+import ./ranking { Count, Rank, is_ascending }
+import ./shortening { site }
 import ./survey { Place, Survey }
 import ./trellis { hair }
 
@@ -16,7 +18,12 @@ pub data Schedule { first: Int, last: Int, interval: Int = 1 }
 pub type Action = remove(Selection) | trim_to_trellis | trim_to_height(F64)
 
 // The parts of one kind that meet the condition, or with `only`, just so many of them.
-pub data Selection { kind: Kind, only: (Rank, Count)? = none, condition: Condition? = none }
+pub data Selection {
+  kind: Kind,
+  only: (Rank, Count)? = none,
+  back: F64 = 0.0,  // how many centimeters down its shoot from each part the cut is made
+  condition: Condition? = none,
+}
 
 pub fn Schedule.includes(self, week: Int) -> Bool {
   @first <= week <= @last and (week - @first) % @interval == 0
@@ -96,43 +103,22 @@ fn Selection.fitting(self, scene: Scene, edit dice: Dice) -> List<Int> {
 fn Selection.cuts(self, vine: Survey, fitting: [Int]) -> List<Cut?> {
   proved require is_ascending(fitting) and every at in fitting { is_of_kind(vine, at, @kind) }
   claim result.size == vine.symbols.size
-  claim every at, cut in result { cut is none or (cut is some(:whole) and fitting.has(at)) }
-  claim if @only is some((_, count)) { result.count(cut => cut is not none) <= count }
 
-  // A part is left out only if an earlier choice takes it off, or enough others outrank it.
-  claim every spared in fitting {
-    result[spared] is not none
-      or @only is some((rank, count))
-        and ((any at, cut in result {
-          cut is not none and is_beyond(vine, spared, at) and rank.prefers(vine, at, spared)
-        })
-          or result.count(cut => cut is not none) == count
-            and every at, cut in result { cut is none or rank.prefers(vine, at, spared) })
+  // Each part that's chosen has its cut, and there are no others.
+  spec choices = choosing.choose(vine, fitting, @only, @back)
+  claim result.count(cut => cut is not none) == choices.size
+  claim every at in choices {
+    identical(result[site(vine, at, @back).at], some(site(vine, at, @back).cut))
   }
 
-  // No choice is spent on a part that an earlier one takes off.
-  claim if @only is some((rank, _)) {
-    every at, cut in result {
-      every other, other_cut in result {
-        cut is none
-          or other_cut is none
-          or not is_beyond(vine, at, other)
-          or rank.prefers(vine, at, other)
-      }
-    }
+  claim every at, cut in result {
+    cut is none or any choice in choices { site(vine, choice, @back).at == at }
   }
-
-  var chosen = copy fitting
-  if @only is some((rank, count)) { chosen = rank.choose(vine, fitting, count) }
 
   var cuts: List<Cut?> = List.filled(vine.symbols.size, none)
-  for done, at in chosen {
-    invariant cuts.size == vine.symbols.size and cuts.count(cut => cut is not none) == done
-    invariant every each, cut in cuts {
-      if chosen[..done].has(each) { cut is some(:whole) } else { cut is none }
-    }
-
-    cuts[at] = :whole
+  for choice in choosing.choose(vine, fitting, @only, @back) {
+    found = site(vine, choice, @back)
+    cuts[found.at] = found.cut
   }
 
   cuts

@@ -61,6 +61,37 @@ test "a tie goes to the part that branches off first" {
   expect outcome("S[T]ST", :remove(Selection { kind: :tip, only: (:oldest, 1) })) == "SST by 1"
 }
 
+fn pinch_back(back: F64, only: (Rank, Count)? = none) -> Action {
+  :remove(Selection { kind: :tip, only, back })
+}
+
+test "pinching back leaves a stub that's the same stem, with nothing on it" {
+  old_stem = Part { kind: :stem, age: 3, length: 10.0, angle: 30.0, values: [7.0], luck: 9 }
+  pruned = prune([Symbol.part(old_stem)] + spelled("[F]ST"), pinch_back(14.0))
+  expect pruned.left.symbols == [:part(Part { ..old_stem, length: 6.0 })] and pruned.cuts == 1
+}
+
+test "two tips on one shoot are pinched back to the lower cut, and not by twice the length" {
+  only = each(none, some((Rank.lowest, 2)))
+  pruned = prune([stem(40.0, 0.0)] + spelled("TST"), pinch_back(15.0, only))
+  expect pruned.left.symbols == [stem(25.0, 0.0)] and pruned.cuts == 1
+}
+
+test "a tip that an earlier choice's cut takes off is passed over" {
+  // The tips are 10, 30 and 40 cm up. The leader's cut is below the second only if it's over 10.
+  vine = "S[ST]SS[ST]ST"
+  expect outcome(vine, pinch_back(10.0, (:highest, 2))) == "S[ST]SS by 2"
+  expect outcome(vine, pinch_back(11.0, (:highest, 2))) == "SSS by 2"
+}
+
+test "a tip that's passed over makes no cut, though it would have been lower" {
+  expect outcome("S[T]S[F]STST", pinch_back(20.0, (:highest, 2))) == "SS[F] by 2"
+}
+
+test "a later choice may cut below an earlier one, and they count as one cut" {
+  expect outcome("SS[ST]ST", pinch_back(15.0, (:lowest, 2))) == "SS by 1"
+}
+
 test "a trim cuts through a stem where it crosses the edge" {
   pruned = prune(spelled("S[SSST]S[F]SST"), :trim_to_trellis)
   expect spelling(pruned.left.symbols) == "S[SS]S[F]" and pruned.cuts == 2
