@@ -29,6 +29,7 @@ test "a variant that would be a mistake is left out" {
     ("week 2 to n: pinch", "p/2 p/3"),
     ("week 1 onward every n: pinch", "p/1 p/2 p/3"),
     ("week 1: pinch n highest", "p/1 p/2 p/3"),
+    ("week 1: pinch back n", "p/0 p/1 p/2 p/3"),
     ("week 1: trim to height n", "p/0 p/1 p/2 p/3"),
     ("week 1: pinch where 1 / n > 0", "p/0 p/1 p/2 p/3"),
   )
@@ -37,14 +38,21 @@ test "a variant that would be a mistake is left out" {
 }
 
 test "a name can stand wherever a step has a number, even if it's one of the step's own words" {
-  name = each("n", "where", "to", "every", "onward", "highest", "pinch", "try", "after")
+  name = each("n", "where", "to", "every", "onward", "highest", "pinch", "try", "after", "back")
   written = """
     week _ to _ every _: cut _ oldest Stem where -_ < min(_, late) * below.side week _ onward: pinch
     week 1: pinch _ highest week 2: pinch where random(0, _) < _% week _: trim to height _
+    week 3: pinch back _ week 3: pinch _ lowest back _ where _ > 1 week 3: pinch back 5
     """.replace("\n", " ")
 
   expect variants("try {name} from 7 to 7 {written.replace("_", name)}")[0].steps
     == variants(written.replace("_", "7"))[0].steps
+}
+
+test "a try called `back` is the count if a rank follows, even one that names another try" {
+  open = "try back from 2 to 2 try highest from 9 to 9"
+  expect variants("{open} week 1: pinch back highest")[0].steps
+    == variants("week 1: pinch 2 highest")[0].steps
 }
 
 test "a garden follows each plan's first variant that isn't left out" {
@@ -72,6 +80,8 @@ const times: List<Text> = ["_", "_ to _", "_ onward", "_ to _ every _", "_ onwar
 const actions: List<Text> = [
   "pinch",
   "pinch _ highest",
+  "pinch back _",
+  "pinch _ lowest back _ where height > _",
   "cut _ lowest Bud where auxin < _ / 4",
   "cut _ oldest Stem where order >= _ or height > 6 * _",
   "pinch where random(0, 0.05) < _% and random(-_, 3) < late",

@@ -303,4 +303,8 @@ fn Draft.add_step(edit self, at: Size, line: Int) {
   _ = steps.read_step(edit @reader, line)
   @reader.tried.clear()
   plan.steps.push(WrittenStep { line, text: @reader.input.text_since(start) })
+  next = @reader.here()
+  if @reader.eat("back") {
+    fail @error(next, "only a pinch can have a `back`, which comes before any `where`")
+  }
 }

@@ -107,6 +107,44 @@ test "a trim's height can't be a percentage" {
     == "2:34: this has to be in centimeters, and not a percentage"
 }
 
+test "a pinch may say how far back to go" {
+  steps = parse("""
+    {basics}plan p
+      week 4: pinch back 15
+      week 9: pinch 2 highest back 20.5 where outside
+      week 9: pinch back 0
+    """).plans[1].steps
+
+  tips = Selection { kind: :tip }
+  expect steps.map(step => step.action) == [
+    :remove(Selection { ..tips, back: 15.0 }),
+    :remove(Selection { ..tips, only: (:highest, 2), back: 20.5, condition: :outside([]) }),
+    :remove(tips),
+  ]
+}
+
+test "a mistake in how far back to go is named, with its place" {
+  misplaced = "only a pinch can have a `back`, which comes before any `where`"
+  (text, expected) = each(
+    ("pinch back", "26: expected a number, but the file ends"),
+    ("pinch back where order > 0", "27: expected a number, but found `where`"),
+    ("pinch back -5", "27: expected a number, but found `-`"),
+    ("pinch back 50%", "27: this has to be in centimeters, and not a percentage"),
+    ("pinch back {"9".repeat(400)}", "27: this number is too large"),
+    ("pinch where order > 0 back 5", "38: {misplaced}"),
+    ("cut Tip back 5", "24: {misplaced}"),
+    ("cut back 5 Stem", "20: expected Tip, Bud, Stem, Leaf or Flower, but found `back`"),
+    ("trim to trellis back 5", "32: {misplaced}"),
+    ("trim to height 40 back 5", "34: {misplaced}"),
+  )
+
+  expect complaint("{basics}plan p week 1: {text}") == "2:{expected}"
+}
+
+test "`back` is still free as the name of a value or a plan" {
+  expect complaint("{basics}value back = 1 plan back week 1: pinch back 5 where back > 0") == "none"
+}
+
 test "a percentage is refused wherever it isn't a formula's or a value's plain number" {
   words = """
     trellis 90 by 120 weeks 9 seed 2 start Tip plan p

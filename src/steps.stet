@@ -1,5 +1,4 @@
 // Reads the steps of a pruning plan.
-import ./plant { Kind }
 import ./pruning { Action, Schedule, Selection, Step }
 import ./ranking { Count, Rank }
 import ./reader { Reader, word_bytes }
@@ -27,8 +26,8 @@ fn read_schedule(edit reader: Reader) -> Schedule {
 }
 
 fn read_action(edit reader: Reader) -> Action {
-  if reader.eat("pinch") { return :remove(read_selection(edit reader, :tip)) }
-  if reader.eat("cut") { return :remove(read_selection(edit reader, none)) }
+  if reader.eat("pinch") { return :remove(read_selection(edit reader, is_pinch: true)) }
+  if reader.eat("cut") { return :remove(read_selection(edit reader, is_pinch: false)) }
   if not reader.eat("trim") { fail reader.expected("pinch, cut or trim") }
   reader.demand("to")
   if reader.eat("trellis") { return :trim_to_trellis }
@@ -41,13 +40,13 @@ fn is_at_count(reader: Reader) -> Bool {
   if ahead.skip_to_token() is some('0'..='9') { return true }
   if not reader.is_at_try() { return false }
 
-  // A try may be called `where`, and is then a count only if a rank follows.
-  not ahead.eat_keyword("where", word_bytes)
+  // A try may be called `back` or `where`, and is then a count only if a rank follows.
+  ahead.eat_word(word_bytes) is not "back" | "where"
     or Rank.from_name(ahead.eat_word(word_bytes)) is not none
 }
 
-// Reads `2 highest Stem where order > 0`. The kind is left out if it's `implied`.
-fn read_selection(edit reader: Reader, implied: Kind?) -> Selection {
+// Reads `2 highest Stem where order > 0`, or for a pinch, `2 highest back 20 where order > 0`.
+fn read_selection(edit reader: Reader, is_pinch: Bool) -> Selection {
   var only: (Rank, Count)? = none
   if is_at_count(reader) {
     count = reader.whole_number(1)
@@ -56,7 +55,8 @@ fn read_selection(edit reader: Reader, implied: Kind?) -> Selection {
     only = (rank, count)
   }
 
-  var selection = Selection { kind: implied else reader.kind(), only }
+  var selection = Selection { kind: if is_pinch { :tip } else { reader.kind() }, only }
+  if is_pinch and reader.eat("back") { selection.back = reader.centimeters() }
   if reader.eat("where") { selection.condition = reader.condition() }
   selection
 }
