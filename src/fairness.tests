@@ -56,6 +56,7 @@ fn Plans.add_step(edit self, edit dice: Rng) {
   rank = pick(ranks, edit dice)
   kind = [Kind.tip, :tip, :bud, :bud, :stem, :leaf, :flower][dice.below(7)].title
   condition = pick(conditions, edit dice)
+  action: Text = if dice.chance(0.2) { "pinch {rank} back 9" } else { "cut {rank} {kind}" }
   (left, right) = (on_shoot(1, condition, edit dice), on_shoot(2, condition, edit dice))
   match dice.below(6) {
     0 => {
@@ -64,7 +65,7 @@ fn Plans.add_step(edit self, edit dice: Rng) {
       @harsh.add(step)
     }
     1 => {
-      step = "{week} cut {rank} {kind} where {right}"
+      step = "{week} {action} where {right}"
       @gentle.add(step)
       @harsh.add(step)
     }
@@ -72,7 +73,7 @@ fn Plans.add_step(edit self, edit dice: Rng) {
       @gentle.add("{week} cut {kind} where {right}")
       @harsh.add("{week} cut {kind} where {condition}")
     }
-    else => @harsh.add("{week} cut {rank} {kind} where {left}")
+    else => @harsh.add("{week} {action} where {left}")
   }
 }
 

@@ -92,6 +92,37 @@ test "a later choice may cut below an earlier one, and they count as one cut" {
   expect outcome("SS[ST]ST", pinch_back(15.0, (:lowest, 2))) == "SS by 1"
 }
 
+// The length of the shoot that's written around `at`, found by its brackets alone.
+fn shoot_length(symbols: [Symbol], at: Int) -> F64 {
+  var shoots = List<Int>(), open: List<Int> = [-1]
+  for position, symbol in symbols {
+    if symbol is :open { open.push(position) }
+    shoots.push(open[open.size - 1])
+    if symbol is :close { _ = open.pop() }
+  }
+
+  var total = 0.0
+  for position, symbol in symbols {
+    if shoots[position] == shoots[at] and symbol is :part(part) { total += part.length }
+  }
+
+  total
+}
+
+test "pinching one tip back takes just that length off its shoot, or all of it" (seed: u64) {
+  var dice = random.new(seed)
+  (bearer, shoot) = (samples.tangle(edit dice), samples.tangle(edit dice))
+  back = 100.0 * dice.float()
+
+  // The oldest tip ends a side shoot of the first plant.
+  tip: Plant = [:part(Part { kind: :tip, age: 1 }), :close]
+  vine = bearer + [Symbol.open] + shoot + tip
+  left = prune(vine, pinch_back(back, (:oldest, 1))).left.symbols
+  remaining = if left.size > bearer.size { shoot_length(left, bearer.size) } else { 0.0 }
+  expect (remaining - max(shoot_length(vine, bearer.size) - back, 0.0)).abs() <= hair
+  expect left[..bearer.size] == bearer[..]
+}
+
 test "a trim cuts through a stem where it crosses the edge" {
   pruned = prune(spelled("S[SSST]S[F]SST"), :trim_to_trellis)
   expect spelling(pruned.left.symbols) == "S[SS]S[F]" and pruned.cuts == 2

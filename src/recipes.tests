@@ -32,7 +32,12 @@ pub type Piece = same(Settings) | fresh(Kind, Settings) | branch(List<Piece>)
 pub data Rule { kind: Kind, checks: List<Check>, is_lucky: Bool, pieces: List<Piece> }
 
 pub type Rank = highest | lowest | oldest
-pub type Action = cut(Kind, only: (Rank, Int)?, List<Check>) | trim_to_trellis | trim_to_height(Int)
+
+pub type Action =
+  | cut(Kind, only: (Rank, Int)?, List<Check>)
+  | pinch_back(F64, only: (Rank, Int)?, List<Check>)
+  | trim_to_trellis
+  | trim_to_height(Int)
 
 pub data Step { first: Int, last: Int?, interval: Int, action: Action }
 
@@ -105,10 +110,15 @@ fn some_rule(edit dice: Rng) -> Rule {
 }
 
 fn some_step(edit dice: Rng) -> Step {
-  action: Action = match dice.below(6) {
+  action: Action = match dice.below(8) {
     0 => :trim_to_trellis
     1 => :trim_to_height(pick([0, 5, 12, 20, 30], edit dice))
     2 => :cut(some_kind(edit dice), none, some_checks(edit dice))
+    3 | 4 => :pinch_back(
+      pick([0.0, 2.5, 3.0, 5.0, 7.25, 10.0, 15.0, 40.0], edit dice),
+      if dice.chance(0.3) { none } else { (pick(Rank.all, edit dice), dice.between(1, 3)) },
+      some_checks(edit dice),
+    )
     else => :cut(
       some_kind(edit dice),
       (pick(Rank.all, edit dice), dice.between(1, 3)),
@@ -187,15 +197,19 @@ fn Rule.written(self) -> Text {
   "rule {@kind.title} {written_checks("when", @checks)} chance {chance} -> {outcome}"
 }
 
+fn written_rank(only: (Rank, Int)?) -> Text {
+  if only is some((rank, count)) { "{count} {rank.name}" } else { "" }
+}
+
 fn Step.written(self) -> Text {
   until: Text = if @last is some(week) { "to {week}" } else { "onward" }
   action: Text = match @action {
     :trim_to_trellis => "trim to trellis"
     :trim_to_height(height) => "trim to height {height}"
-    :cut(kind, only, checks) => {
-      ranked: Text = if only is some((rank, count)) { "{count} {rank.name}" } else { "" }
-      "cut {ranked} {kind.title} {written_checks("where", checks)}"
-    }
+    :cut(kind, only, checks) =>
+      "cut {written_rank(only)} {kind.title} {written_checks("where", checks)}"
+    :pinch_back(length, only, checks) =>
+      "pinch {written_rank(only)} back {length} {written_checks("where", checks)}"
   }
 
   "week {@first} {until} every {@interval}: {action}"

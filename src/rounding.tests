@@ -181,6 +181,18 @@ test "rounding doesn't decide which stems are passed over" (seed: u64) {
   }
 }
 
+test "a pinch goes back past just the flowers that it would on paper" (seed: u64) {
+  var dice = random.new(seed)
+  legs = some_legs(edit dice)
+  start = legs.map(leg => "{stems([leg], 0)} [Flower]").join(" ")
+  for kept in 0..legs.size {
+    back = 10 * legs[kept..].sum(leg => leg.millimeters)
+    plan = "weeks 1 start {start} Tip plan p week 1: pinch back"
+    expect outcome("{plan} {written(back)}") == "S[F]".repeat(kept)
+    expect outcome("{plan} {written(back - 1)}") == "S[F]".repeat(kept) + "S"
+  }
+}
+
 test "a short vine isn't too long to measure, however far its angle has run on" {
   expect outcome("weeks 60 start Tip(angle = 10) rule Tip -> self(angle = -2 * angle)") == "T"
 }

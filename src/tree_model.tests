@@ -196,13 +196,30 @@ fn Model.is_beyond(self, part: Placed, other: Placed) -> Bool {
   below.node.id == other.node.id or @is_beyond(below, other)
 }
 
+// The part to cut, so as to take `length` off the shoot below a tip, and the length of its stub.
+fn Model.cut_back(self, tip: Placed, length: F64) -> (Placed, F64) {
+  if length == 0.0 { return (tip, 0.0) }
+  shoot = @placed.values().filter(part => part.shoot == tip.shoot and @is_beyond(tip, part))
+  var reached = 0.0
+  for _, part in reverse shoot {
+    if part.node.kind is not :stem { continue }
+    reached += part.node.length
+    if (reached - length).abs() <= hair { return (part, 0.0) }
+    if reached > length { return (part, reached - length) }
+  }
+
+  (@part(tip.shoot), 0.0)
+}
+
 // One part at a time, from those that the earlier choices leave.
-fn Model.chosen(self, take left: List<Placed>, rank: Rank, count: Int) -> List<Placed> {
+fn Model.chosen(self, take left: List<Placed>, only: (Rank, Int)?, back: F64) -> List<Placed> {
+  (rank, count) = only else return left
   var chosen = List<Placed>()
   while chosen.size < count {
     at = left.find_where(part => not left.any(other => is_ahead(rank, other, part))) else break
     choice = left.remove(at)
-    left.retain(part => not @is_beyond(part, choice))
+    (cut, _) = @cut_back(choice, back)
+    left.retain(part => part.node.id != cut.node.id and not @is_beyond(part, cut))
     chosen.push(choice)
   }
 
@@ -218,8 +235,17 @@ fn Model.stubs(self, action: Action) -> Map<Int, F64> {
     :trim_to_height(y) => Space { low: Spot { x: -far, y: -far }, high: Spot { x: far, y: F64(y) } }
     :cut(kind, only, checks) => {
       fitting = parts.filter(part => part.node.kind == kind and @passes(part, checks))
-      chosen = if only is some((rank, count)) { @chosen(fitting, rank, count) } else { fitting }
-      return Map.of(chosen, part => (part.node.id, 0.0))
+      return Map.of(@chosen(fitting, only, 0.0), part => (part.node.id, 0.0))
+    }
+    :pinch_back(length, only, checks) => {
+      tips = parts.filter(part => part.node.kind is :tip and @passes(part, checks))
+      var stubs = Map<Int, F64>()
+      for tip in @chosen(tips, only, length) {
+        (part, stub) = @cut_back(tip, length)
+        stubs[part.node.id] = min(stub, stubs.get(part.node.id) else stub)
+      }
+
+      return stubs
     }
   }
 
