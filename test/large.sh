@@ -36,6 +36,20 @@ grep -Eq '^felled +0 +0 +0 +1 +1$' out
 "$PROGRAM" grow deep.vine --plan trimmed --svg deep.svg > out
 grep -Eq '^ +2 +0 +0 +0 +10 +0$' out
 
+# One shoot of a million parts, half of them tips. Measuring from each would take far too long.
+awk 'BEGIN {
+  print "trellis 90 by 120 weeks 1 start"
+  for (i = 0; i < 500000; i++) print "Stem(length = 1) Tip"
+  print "plan all week 1: pinch back 400000 where height > 400000"
+  print "plan at-once week 1: pinch 500000 highest back 499999.5"
+  print "plan by-steps week 1: pinch 200000 highest back 1.5"
+}' > long.vine
+
+"$PROGRAM" compare long.vine > out
+grep -Eq '^all +1 +0 +0 +1 +1$' out
+grep -Eq '^at-once +0 +0 +0 +1 +1$' out
+grep -Eq '^by-steps +100000 +0 +1 +10 +1$' out
+
 # An open plan with as many combinations as it may have.
 cat > open.vine <<'END'
 trellis 90 by 120 weeks 6
