@@ -1,21 +1,11 @@
 // Which of the parts that fit a step it takes.
-import ./neighbors
+import ./neighbors { walk_down }
+import ./plant { Symbol }
 import ./ranking { Count, Rank, is_ascending }
 import ./shortening { site }
-import ./survey { Survey }
+import ./survey { Survey, is_beyond, takes_off }
 
-// Whether the way down to the root from `at` passes through `other`.
-spec fn is_beyond(vine: Survey, at: Int, other: Int) -> Bool {
-  decreases at
-  claim if result { other < at }
-
-  below = neighbors.walk_down(vine.symbols, at, 0) else return false
-  below == other or is_beyond(vine, below, other)
-}
-
-pub spec fn takes_off(vine: Survey, cut: Int, at: Int) -> Bool {
-  at == cut or is_beyond(vine, at, cut)
-}
+part proofs/choosing
 
 // With no rank, parts have their turns in the order that they're written.
 pub spec fn is_sooner(vine: Survey, only: (Rank, Count)?, at: Int, other: Int) -> Bool {
@@ -51,7 +41,31 @@ pub fn choose(vine: Survey, fitting: [Int], only: (Rank, Count)?, back: F64) -> 
 
   turns = if only is some((rank, _)) { rank.sorted(vine, fitting) } else { copy fitting }
   var chosen = List<Int>(), gone = List.filled(vine.symbols.size, 0)
-  for at in turns {
+  for turn, at in turns {
+    invariant are_runs(vine, gone)
+    invariant if only is some((_, count)) { chosen.size <= count }
+    invariant every each in chosen { turns[..turn].has(each) }
+    invariant every each, run in gone {
+      (run > 0) == any choice in chosen { takes_off(vine, site(vine, choice, back).at, each) }
+    }
+
+    invariant every later, each in chosen {
+      every earlier in 0..later {
+        is_sooner(vine, only, chosen[earlier], each)
+          and not takes_off(vine, site(vine, chosen[earlier], back).at, each)
+      }
+    }
+
+    invariant every spared in turns[..turn] {
+      chosen.has(spared) or any each in chosen {
+        takes_off(vine, site(vine, each, back).at, spared) and is_sooner(vine, only, each, spared)
+      }
+    }
+
+    prove every each in chosen {
+      every later in turns[turn..] { is_sooner(vine, only, each, later) }
+    }
+
     if only is some((_, count)) and chosen.size == count { break }
     if gone[at] > 0 { continue }
     chosen.push(at)
@@ -65,10 +79,29 @@ pub fn choose(vine: Survey, fitting: [Int], only: (Rank, Count)?, back: F64) -> 
 // taken off, `gone` says how long a run is known to start there, so that no run is walked twice.
 // For any other it has 0.
 fn mark_gone(edit gone: List<Int>, vine: Survey, cut: Int) {
+  proved require are_runs(vine, gone) and 0 <= cut < gone.size
+  claim are_runs(vine, gone)
+  claim every at, run in gone {
+    (run > 0) == ((old gone)[at] > 0 or takes_off(vine, cut, at))
+  }
+
   var at = cut + 1
   while vine.below.get(at) is some(some(bearer)) and bearer >= cut {
+    invariant cut < at <= gone.size and are_runs(vine, gone)
+    invariant every each in cut + 1..at { is_beyond(vine, each, cut) }
+    invariant every each, run in gone { (run > 0) == ((old gone)[each] > 0 or cut < each < at) }
+
+    prove is_beyond(vine, at, cut)
     gone[at] = max(gone[at], 1)
+    prove every each in at..at + gone[at] { is_beyond(vine, each, cut) } by {
+      survey.beyond_carries_on(vine, each, at, cut)
+    }
+
     at += gone[at]
+  }
+
+  prove every each in at..gone.size { not is_beyond(vine, each, cut) } by {
+    run_is_unbroken(vine, cut, at, each)
   }
 
   gone[cut] = at - cut

@@ -28,12 +28,22 @@ pub proof fn walk_ignores_the_rest(start: [Symbol], whole: [Symbol], at: Int, sk
 // ends where its own branch does.
 pub spec fn walk_up(plant: [Symbol], at: Int, skipping: Int) -> Int? {
   decreases plant.size - at
+  claim if result is some(found) { at <= found < plant.size }
 
   if at < 0 or at >= plant.size { return none }
   match plant[at] {
     :part(_) => if skipping == 0 { at } else { walk_up(plant, at + 1, skipping) }
     :open => walk_up(plant, at + 1, skipping + 1)
     :close => if skipping == 0 { none } else { walk_up(plant, at + 1, skipping - 1) }
+  }
+}
+
+// So a part is below the one that's above it.
+pub proof fn walk_down_goes_back(plant: [Symbol], at: Int, skipping: Int) {
+  require skipping >= 0
+  decreases plant.size - at
+  claim if walk_up(plant, at, skipping) is some(found) {
+    walk_down(plant, found, 0) == walk_down(plant, at, skipping)
   }
 }
 

@@ -47,6 +47,29 @@ pub spec fn is_in_place(symbols: [Symbol], places: [Place], at: Int) -> Bool {
     and depth(symbols[..at]) == place.order
 }
 
+// Whether the way down to the root from `at` passes through `other`.
+pub spec fn is_beyond(vine: Survey, at: Int, other: Int) -> Bool {
+  decreases at
+  claim if result { other < at }
+
+  below = neighbors.walk_down(vine.symbols, at, 0) else return false
+  below == other or is_beyond(vine, below, other)
+}
+
+pub spec fn takes_off(vine: Survey, cut: Int, at: Int) -> Bool {
+  at == cut or is_beyond(vine, at, cut)
+}
+
+pub proof fn beyond_carries_on(vine: Survey, at: Int, middle: Int, cut: Int) {
+  require takes_off(vine, middle, at), is_beyond(vine, middle, cut)
+  decreases at
+  claim is_beyond(vine, at, cut)
+
+  if at != middle and neighbors.walk_down(vine.symbols, at, 0) is some(below) {
+    beyond_carries_on(vine, below, middle, cut)
+  }
+}
+
 // Where a part ends.
 fn reach(foot: Point, part: Part) -> Point {
   turn = part.heading().to_radians()
