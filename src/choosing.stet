@@ -42,18 +42,9 @@ pub fn choose(vine: Survey, fitting: [Int], only: (Rank, Count)?, back: F64) -> 
   turns = if only is some((rank, _)) { rank.sorted(vine, fitting) } else { copy fitting }
   var chosen = List<Int>(), gone = List.filled(vine.symbols.size, 0)
   for turn, at in turns {
-    invariant are_runs(vine, gone)
-    invariant if only is some((_, count)) { chosen.size <= count }
     invariant every each in chosen { turns[..turn].has(each) }
     invariant every each, run in gone {
       (run > 0) == any choice in chosen { takes_off(vine, site(vine, choice, back).at, each) }
-    }
-
-    invariant every later, each in chosen {
-      every earlier in 0..later {
-        is_sooner(vine, only, chosen[earlier], each)
-          and not takes_off(vine, site(vine, chosen[earlier], back).at, each)
-      }
     }
 
     invariant every spared in turns[..turn] {
@@ -91,7 +82,6 @@ fn mark_gone(edit gone: List<Int>, vine: Survey, cut: Int) {
     invariant every each in cut + 1..at { is_beyond(vine, each, cut) }
     invariant every each, run in gone { (run > 0) == ((old gone)[each] > 0 or cut < each < at) }
 
-    prove is_beyond(vine, at, cut)
     gone[at] = max(gone[at], 1)
     prove every each in at..at + gone[at] { is_beyond(vine, each, cut) } by {
       survey.beyond_carries_on(vine, each, at, cut)

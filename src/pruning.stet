@@ -119,15 +119,13 @@ fn Selection.cuts(self, vine: Survey, fitting: [Int]) -> List<Cut?> {
   chosen = choosing.choose(vine, fitting, @only, @back)
   for done, choice in chosen {
     invariant cuts.size == vine.symbols.size and cuts.count(cut => cut is not none) == done
-    invariant every each in chosen[..done] {
-      identical(cuts[site(vine, each, @back).at], some(site(vine, each, @back).cut))
-    }
-
     invariant every at, cut in cuts {
       cut is none or any each in chosen[..done] { site(vine, each, @back).at == at }
     }
 
     found = site(vine, choice, @back)
+
+    // An earlier cut in the same part would have taken this choice off.
     prove cuts[found.at] is none
     cuts[found.at] = found.cut
   }

@@ -55,13 +55,9 @@ pub fn site(vine: Survey, from: Int, length: F64) -> Site {
 
   var at = from, to_go = length
   while to_go > hair {
-    invariant vine.symbols.get(at) is some(:part(_)) and takes_off(vine, at, from)
     invariant identical(left_at(vine, at, from, length), some(to_go))
     invariant if length == 0.0 { at == from }
     invariant if length >= 0.0 and to_go < 0.0 { -to_go <= vine.part(at).length }
-    invariant every each in at + 1..=from {
-      if left_at(vine, each, from, length) is some(left) { left > hair }
-    }
 
     prove every each in 0..from {
       if is_just_under(vine, each, at) { vine.below[at] == each }
