@@ -46,8 +46,8 @@
 - `where` narrows the parts before `highest`, `lowest` or `oldest` picks among them. Both are read once,
   before the step cuts anything. Heights within a millionth of a centimeter tie. A step that finds
   nothing to cut does nothing.
-- A pinch's length is measured before the step cuts anything, so two tips on one shoot don't add up: the
-  lower cut is made. A length of a millionth of a centimeter or less is a plain pinch.
+- A pinch's length is measured before the step cuts anything, so if it chooses two tips on one shoot,
+  only the lower cut is made. A length of a millionth of a centimeter or less is a plain pinch.
 - A branch that's written before a shoot's first part isn't on that shoot, and stays when it goes whole.
 - `cuts` leaves out a cut that's beyond another of the same step. `compare` totals the season's cuts,
   and its other counts are of the last week alone.

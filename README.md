@@ -118,12 +118,21 @@ order written, and each sees the plant as the one before left it.
 |-|-|
 | `pinch` | every tip |
 | `pinch 2 highest where order > 0` | some tips. You can also ask for the `lowest` or the `oldest` |
+| `pinch back 15`, `pinch 2 highest back 20 where order > 0` | those tips, each with that many centimeters of its shoot |
 | `cut Flower`, `cut 1 lowest Stem where height > 40` | parts of any kind, at their foot |
 | `trim to trellis`, `trim to height 60` | the rest of each stem, from just where it crosses the edge |
 
-`highest`, `lowest` and `oldest` choose one part at a time, and pass over any that's beyond one already
-chosen, until they have enough or none is left. So `cut 2 lowest Stem where order = 1` takes two side
+`highest`, `lowest` and `oldest` choose one part at a time, and pass over any that an earlier choice
+takes off, until they have enough or none is left. So `cut 2 lowest Stem where order = 1` takes two side
 shoots, while `cut 2 highest Stem` takes an upright vine's top two stems, in one cut.
+
+`back` measures down from the tip, along the stems of its own shoot and around every bend, and leaves the
+stem that it ends in as a stub. The rank and the `where` read the tip, and not the place of the cut.
+- If the length ends at a stem's foot, to within a millionth of a centimeter, that stem goes whole, and
+  what's below it stays, with the side branches there. Where stems of no length give a choice, the cut is
+  the one nearest the tip. `back 0` is a plain pinch.
+- A shoot that's shorter than the length goes whole, from its first part. The cut never goes on into the
+  shoot that bears it.
 
 ### Open plans
 Before its steps, a plan may name whole numbers to try, from 0 up:
@@ -135,8 +144,8 @@ Before its steps, a plan may name whole numbers to try, from 0 up:
       week b: pinch
 
 `every` and `after` are optional, and `after` keeps only numbers greater than an earlier try's. A name
-belongs to its plan, and can stand wherever a step has a number: in its time, count, height or `where`.
-It can't be the name of a value, a signal or another of the plan's tries.
+belongs to its plan, and can stand wherever a step has a number: in its time, count, height, length or
+`where`. It can't be the name of a value, a signal or another of the plan's tries.
 
 Each combination is a *variant*, named by its numbers, as in `twice/2/6`, and the last try varies fastest.
 One that would be refused if it were written out, such as `week 0` or `pinch 0 highest`, is left out. A
@@ -171,11 +180,17 @@ Proved, for every plant, with where each proof stops:
   left is on the part that bore it, of the same `order`, and exactly where it was. The step counts the
   cuts that aren't beyond another.
 - **Choosing parts.** `pinch` and `cut` choose only parts of their kind, and with no `where`, they
-  choose among all of those. With no rank, they choose all that fit. With one, they choose no more
-  than were asked for, and never a part that's beyond one that outranks it and was chosen. They leave
-  a part out only for that reason, or because they have enough that all outrank it. A tie goes to the
-  part that's written first, and heights within 0.000001 cm may count as tied. It's only tested that
-  rounding never breaks a tie, and which parts a `where` lets through.
+  choose among all of those. They go in rank order, or with no rank, in the order written. They choose no
+  more than were asked for, and never a part that an earlier choice's cut takes off. They leave a part out
+  only for that reason, or because they have enough that all outrank it. Each choice gets its cut, and
+  there are no others. A tie goes to the part that's written first, and heights within 0.000001 cm may
+  count as tied. It's only tested that rounding never breaks a tie, which parts a `where` lets through,
+  and that with no rank, a tip that's passed over would have taken off nothing more.
+- **Pinching back.** The cut is on the tip's own shoot, in the first part on the way down where taking
+  away each stem's length leaves 0.000001 cm or less to go. The stub is what the length didn't reach, and
+  is never longer than the stem was. A part goes whole only if the length ends within 0.000001 cm of its
+  foot, or if it's the first of a shoot that's too short. `back 0` cuts at the tip. The subtractions are the
+  computer's, and it's only tested that their rounding doesn't move a cut.
 - **Trimming.** A trim cuts every part that reaches past its edge, and no other. Within a kilometer of
   the root, the crossing that it finds is on the edge, to 0.00001 cm. Turning that into the stub's
   length is only tested.
@@ -195,9 +210,9 @@ The compiler checks that a season can't read the clock, a file or the system's r
 same file and seed grow the same plant. Tests hold a few seeds to what they grow today.
 
 Only tested:
-- Whole seasons. Generated gardens, with their own rules, angles, trims, ranks and repeating steps, are
-  compared each week with a separate model, part by part and in every count. The model has no luck, so
-  chances and `random` are tested by how often they come up.
+- Whole seasons. Generated gardens, with their own rules, angles, trims, pinches back, ranks and repeating
+  steps, are compared each week with a separate model, part by part and in every count. The model has no
+  luck, so chances and `random` are tested by how often they come up.
 - That a variant grows, or is left out, just as if it were written out by hand, for generated open plans.
   Whole searches are compared with a model that writes each variant out. A search's memory was measured
   by hand.
