@@ -162,49 +162,51 @@ if two steps use `random` in one week, or one step uses it twice, the first can 
 rolls.
 
 ## What's proved, and what's tested
-Proved, for every plant, with where each proof stops:
+Each rule below is proved for every plant, apart from what it says is only tested. They all share three gaps:
+- The pieces are proved one by one, and joining them is only tested. That's taking the right steps in the
+  right weeks, and passing a step's parts from its `where` to its rank, and from there to the cutting.
+- The proofs are about weeks that finish. That a season stops only for the reasons in NOTES.md is only tested.
+- The geometry under them is only tested: where a stem of some length and angle ends, and whether a point
+  is on the trellis.
+
+The rules:
 - **Brackets.** Whatever the file says, a plant's brackets stay balanced through all growing and
-  cutting, so finding neighbors and counting shoots can't crash.
+  cutting, so finding neighbors and counting shoots can't crash. Clearing away empty brackets keeps every
+  part, both of its neighbors and its `order`.
 - **Neighbors.** A part's neighbors are the first parts met by walking down and up its stem, past any
   side branches. That a formula reads the right neighbor is only tested.
 - **Growing.** Next week's plant is each part's replacement, in order, and each of those is worked out
   from last week's plant alone. Which replacement the rules give is only tested.
-- **Size.** A week's growth never comes to more parts than the limit. The limit on the starting plant is
-  only tested, and so is that a vine within the limit isn't stopped. Memory was measured by hand.
-- **Emptied branches.** Clearing away brackets that hold nothing keeps every part, both of its
-  neighbors and its `order`.
-- **Positions.** Each part starts where the one below it ends. Working out its end from its length and
-  angle is only tested.
-- **Cutting.** In the vine that a step leaves, the parts that were cut off and those beyond them are
-  gone, the stems that were cut through are stubs, and no other part has changed. Every part that's
-  left is on the part that bore it, of the same `order`, and exactly where it was. The step counts the
-  cuts that aren't beyond another.
-- **Choosing parts.** `pinch` and `cut` choose only parts of their kind, and with no `where`, they
-  choose among all of those. They go in rank order, or with no rank, in the order written. They choose no
-  more than were asked for, and never a part that an earlier choice's cut takes off. They leave a part out
-  only for that reason, or because they have enough that all outrank it. Each choice gets its cut, and
-  there are no others. A tie goes to the part that's written first, and heights within 0.000001 cm may
-  count as tied. It's only tested that rounding never breaks a tie, which parts a `where` lets through,
-  and that with no rank, a tip that's passed over would have taken off nothing more.
-- **Pinching back.** The cut is on the tip's own shoot, in the first part on the way down where taking
-  away each stem's length leaves 0.000001 cm or less to go. The stub is what the length didn't reach, and
-  is never longer than the stem was. A part goes whole only if the length ends within 0.000001 cm of its
-  foot, or if it's the first of a shoot that's too short. `back 0` cuts at the tip. The subtractions are the
-  computer's, and it's only tested that their rounding doesn't move a cut.
-- **Trimming.** A trim cuts every part that reaches past its edge, and no other. Within a kilometer of
-  the root, the crossing that it finds is on the edge, to 0.00001 cm. Turning that into the stub's
-  length is only tested.
-- **Counts.** A vine's counts of tips, flowers and shoots beyond the trellis are right. Cover is only
-  tested, and so is the check of whether one point is on the trellis, which these counts and the trims
-  rely on.
+- **Size.** A week's growth never comes to more parts than the limit. It's only tested that the starting
+  plant is limited too, and that a vine within the limit isn't stopped. This doesn't limit memory: brackets
+  aren't counted, so a rule such as `Tip -> [self]` takes more every week.
+- **Positions.** Each part starts where the one below it ends.
+- **Cutting.** A cut removes the part that it's made in, or leaves a stub of it, and removes everything
+  beyond. Every other part stays as it was, where it was, on the part that bore it. A step's count of cuts
+  leaves out just those that are beyond another.
+- **Choosing parts.** `pinch` and `cut` choose only parts of their kind, and with no `where`, they choose
+  among all of those. Which parts a `where` lets through is only tested.
+  - They choose in rank order, and no more than were asked for. A tie goes to the part that comes first
+    when the plant is written out from its root, and that's also the order when there's no rank.
+  - They pass over a part just if an earlier choice takes it off, or they already have enough.
+  - Each choice gets its cut, and there are no others.
+  - Heights within 0.000001 cm may count as tied. That they do, so that rounding doesn't pick the winner,
+    is only tested.
+- **Pinching back.** The cut is on the tip's own shoot, where the length runs out, to within 0.000001 cm.
+  A shoot that's too short goes whole, no stub is longer than its stem was, and `back 0` cuts at the tip.
+  - This is proved of the lengths as the computer rounds them. That they agree with lengths on paper is only
+    tested, and on a shoot that's kilometers long, rounding can move the cut.
+  - That a pinch with no rank takes as much as if it had passed over no tip is only tested.
+- **Trimming.** A trim cuts every part that reaches past its edge, and no other. Within a kilometer of the
+  root, the point that it picks to cut at is on the edge, to 0.00001 cm. It's only tested that the stub
+  reaches that point, and that a stem which starts on the trellis's edge, as at the root, is cut where it
+  leaves and not at its foot.
+- **Counts.** A vine's counts of tips, flowers and shoots beyond the trellis are right. Cover, bloom and
+  the season's total of cuts are only tested.
 - **Searching.** Given each plan's counts on each seed, a plan is dropped just if some seed goes over a
   limit. The list has as many of the others as were asked for, or all of them, in rank order, and none
   that's left off outranks one that's on it. It's only tested that every variant is tried, that it's
-  scored on its own counts and bloom, and that the rows are those of the plans that were chosen.
-
-These are about steps that finish. That a season stops only for the mistakes in NOTES.md is only
-tested. So is the code that joins these together: taking the right steps in the right weeks, and
-handing what each one chose to the cutting.
+  scored on its own counts, and that the printed rows are those of the plans that were chosen.
 
 The compiler checks that a season can't read the clock, a file or the system's random numbers, so the
 same file and seed grow the same plant. Tests hold a few seeds to what they grow today.
@@ -223,7 +225,7 @@ Only tested:
 - That a vine and its mirror image have the same cover, for generated vines.
 - That drawings put each part in its place, and that each drawing and row is of the plan, week and seed
   that it names. The SVG is checked as text, and not in a browser.
-- Reading the file, formulas, averages, and that the rest of the program doesn't crash.
+- Reading the file, formulas, averages, `won-tied-lost`, and that the rest of the program doesn't crash.
 
 Checked as it runs: that a chance, a length, a division or a very large number makes sense, and any
 index or sum that the compiler didn't prove safe.
