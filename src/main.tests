@@ -186,6 +186,51 @@ test "the limit covers the starting plant, and every plan and seed" with scenari
   })
 }
 
+fn too_many_branches(limit: Int, place: Str) -> CommandResult {
+  reason = "the vine has more side branches than the limit of {2 * limit}"
+  refusal(1, "{reason} (twice --max-parts {limit}), in {place}")
+}
+
+test "a vine may have twice as many side branches, counted before the week's cuts" with scenarios {
+  with_tool(() => {
+    text = "trellis 60 by 60 weeks 9 start Tip rule Tip -> [self] plan late week 5: pinch"
+    expect run_on(text, "grow g --plan late --max-parts 2 --svg out.svg")
+      == too_many_branches(2, "week 5 of plan late with seed 1")
+    expect read_file("out.svg") is none
+    expect run_command("{each("compare", "search")} g --max-parts 2 --seed 7")
+      == too_many_branches(2, "week 5 of plan unpruned with seed 7")
+    expect run_command("grow g --max-parts 2 --weeks 4") == run_command("grow g --weeks 4")
+    expect run_command("grow g --max-parts {Int.max_value()}") == run_command("grow g")
+  })
+}
+
+test "the starting plant's side branches are limited too" with scenarios {
+  with_tool(() => {
+    expect run_on("trellis 60 by 60 weeks 1 start [[[Tip]]]", "compare g --max-parts 1")
+      == too_many_branches(1, "week 0 of plan unpruned with seed 1")
+  })
+}
+
+test "brackets with no part inside aren't a side branch" with scenarios {
+  with_tool(() => {
+    text = """
+      trellis 60 by 60 weeks 1
+      start [[Leaf]] Tip
+      rule Leaf -> nothing
+      rule Tip -> Stem(length = 15) [[[[self]]]]
+      """
+
+    expect run_on(text, "search g --max-parts 2").stdout == """
+      Plans tried: 1, kept: 1, best by cover
+
+      Seed 1
+      plan      tips  flowers  shoots beyond  cover %  cuts  bloom  won-tied-lost
+      unpruned     1        0              0        3     0      0          0-1-0
+
+      """
+  })
+}
+
 test "--max-parts is a whole number from 1" with scenarios {
   with_tool(() => {
     refused =
