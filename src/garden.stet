@@ -2,10 +2,11 @@
 // describes the language.
 import scan
 import ./catalog { Catalog, WrittenPlan, WrittenStep }
-import ./growth { Field, PartLimit, Piece, Replacement, Rule, Rules, Settings, Signal }
+import ./growth { Field, Piece, Replacement, Rule, Rules, Settings, Signal }
 import ./plant { Kind }
 import ./pruning { Plan }
 import ./reader { Reader }
+import ./size { PartLimit }
 import ./steps
 import ./trellis { Trellis }
 import ./tries { Try }

@@ -3,6 +3,7 @@ import ./brackets { depth, is_balanced }
 import ./formula { Condition, Fault, Number, Problem, Scene }
 import ./luck { Luck }
 import ./plant { Kind, Part, Plant, Symbol }
+import ./size { PartLimit }
 
 pub type Field = length | angle | value(slot: Int)
 pub type Settings = List<(Field, Number)>
@@ -47,7 +48,6 @@ pub data Rule {
 pub data Signal { line: Int, slot: Int, level: Number }
 pub data Rules { signals: List<Signal> = [], rules: List<Rule> = [] }
 
-pub type PartLimit = Int where it >= 1
 pub data TooManyParts {}
 
 // Returns next week's plant. It gives up as soon as that has too many parts, however many more it
@@ -62,7 +62,7 @@ pub fn Rules.grow(self, last_week: Scene, max_parts: PartLimit) -> Plant uses no
   }
 
   claim if succeeds { is_balanced(result) }
-  claim if succeeds { result.count(symbol => symbol is :part(_)) <= max_parts }
+  claim if succeeds { size.is_within(result, max_parts) }
 
   var next: Plant = [], parts = 0
   for at in 0..last_week.survey.symbols.size {

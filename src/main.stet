@@ -3,12 +3,12 @@ import cli
 import io
 import system
 import ./garden { Garden, Natural }
-import ./growth { PartLimit }
 import ./pruning { Plan }
 import ./report { Report }
 import ./search { Terms }
 import ./season
 import ./shortlist { Goal, Limits, Top }
+import ./size { PartLimit }
 import ./trial { Runs }
 
 // Grows a model vine by the rules in a garden file, and prunes it by the file's plans.

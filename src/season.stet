@@ -5,6 +5,7 @@ import ./growth { TooManyParts }
 import ./luck { Luck }
 import ./plant { Part, Plant }
 import ./pruning { Dice, Plan }
+import ./size
 import ./survey { Survey, TooLong }
 
 // The vine at the end of a week, after it has grown and been cut. Week 0 is the starting plant.
@@ -46,6 +47,11 @@ fn too_many_parts(limit: Int) -> Text {
 
 // The starting plant sprouts from a bud at the root, as if by a rule.
 fn sow(setup: Garden, seed: u64) -> Week {
+  claim if succeeds {
+    result.vine.symbols.count(symbol => symbol is :part(_)) <= setup.max_parts
+      and result.vine.symbols.count(symbol => symbol is :open) <= 2 * setup.max_parts
+  }
+
   bud = Part { kind: :bud, values: setup.values }
   pot = Week { number: 0, vine: Survey([:part(bud)]), cuts: 0 }
   seedling = setup.start.replacement.sprout(bud, pot.scene(setup), 0, Luck(seed, 0)) catch problem {

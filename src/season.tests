@@ -1,3 +1,4 @@
+import random { Rng }
 import ./samples { spelling }
 
 // Grows the file's last plan.
@@ -76,6 +77,46 @@ test "a season stops in just the first week that grows too many parts" (seed: u6
   var stopped_in: Int? = none
   _ = run(limited, setup.plans[0], seed, _ => {}) catch stop { stopped_in = stop.week }
   expect stopped_in == sizes.find_where(size => size > limited.max_parts)
+}
+
+// A part or two, each inside any number of brackets, and some inside the same ones.
+fn nest(edit dice: Rng) -> Text {
+  match dice.below(8) {
+    0 | 1 => ["Tip", "Bud", "Leaf"][dice.below(3)]
+    2 => "[{nest(edit dice)} {["Tip", "Bud", "Leaf", "[]"][dice.below(4)]}]"
+    3 => "{["Bud", "Leaf"][dice.below(2)]} [{nest(edit dice)}]"
+    else => "[{nest(edit dice)}]"
+  }
+}
+
+test "however its brackets nest, a season stops just when it passes a limit" (seed: u64) {
+  var dice = random.new(seed)
+  setup = garden.parse("""
+    trellis 60 by 60 weeks 3
+    start {nest(edit dice)}
+    rule Tip -> {nest(edit dice)}
+    rule Bud chance 50% -> {nest(edit dice)}
+    rule Leaf chance 70% -> nothing
+    """)
+
+  // For each week, the least --max-parts that allows its parts, and its side branches.
+  var needs = List<(Int, Int)>()
+  _ = run(setup, setup.plans[0], seed, week => {
+    needs.push((parts(week).size, spelling(week.vine.symbols).count("[").ceil_div(2)))
+  })
+
+  limits = needs.flat_map(((a, b)) => [a - 1, a, b - 1, b]).filter(limit => limit >= 1)
+  for limit in limits {
+    too_large = needs.find_where(((a, b)) => max(a, b) > limit)
+    _ = run(Garden { ..setup, max_parts: limit }, setup.plans[0], seed, _ => {}) catch stop {
+      expect stop.week == too_large
+      (for_parts, for_branches) = needs[stop.week]
+      expect limit < if stop.reason.contains("side branches") { for_branches } else { for_parts }
+      continue
+    }
+
+    expect too_large is none
+  }
 }
 
 const twins = """
