@@ -16,7 +16,8 @@
 6. The counts are true of the plant that's drawn.
 7. A vine and its mirror image have the same cover.
 8. A step never spends one of its choices on a part that an earlier choice takes off.
-9. A vine with too many parts stops the command, before it takes much more memory than one at the limit.
+9. A vine with too many parts or side branches stops the command. However its brackets nest, no vine takes
+   much more memory to grow than one at the limits.
 10. A variant grows, on every seed, exactly as that plan would if it were written out by hand.
 11. No plan that's within a search's limits and left off its list outranks one that's on it.
 12. A search doesn't hold every variant's plant in memory.
@@ -54,9 +55,9 @@
 - With `--runs`, the drawings are of the first seed.
 - A chance outside 0% to 100%, a negative length, a division by zero or a number too large to hold
   stops the command, with no output but the message.
-- So does a starting plant, or a week's growth before its cuts, of more than `--max-parts` parts, which
-  is 1,000,000 unless it's given. Brackets aren't parts. `compare` and `search` stop at the first plan
-  and seed that has too many, even if that's `unpruned`. The starting plant is week 0.
+- So does a vine with too many parts or side branches. If a week passes both limits, either may be named.
+  `compare` and `search` stop at the first plan and seed that has too many, even if that's `unpruned`. The
+  starting plant is week 0.
 - In a formula, numbers that agree to ten digits are equal, and one less the other is 0. A `height` or
   an `across` within a millionth of a centimeter of 0 is 0. So `0.1 + 0.2 = 0.3`, as on paper.
 - In a formula, `50%` is just 0.5, even beside `height`. A trellis's size, a trim's height and a pinch's

@@ -25,9 +25,11 @@ some stem runs along, even partway, up to one whole. A plant's total is rounded 
 
 `grow` follows one plan, and counts each week. Every command takes `--seed N` and `--weeks N`, and
 `--svg FILE` draws every plan, or every week, in a picture that a browser opens. Each stops, with no output
-and no picture, if the starting plant or a week's growth before its cuts has more than 1,000,000 parts.
-`--max-parts N` sets another limit. The exit code is 1 for that or for a mistake in the garden file, 2
-for a wrong option or a file that can't be read, and 3 if the output can't be written.
+and no picture, if the starting plant or a week's growth before its cuts has more than 1,000,000 parts,
+or more than 2,000,000 side branches. Each pair of brackets is one side branch, unless there's no part
+anywhere inside it. `--max-parts N` allows N parts, and twice as many side branches. The exit code is 1 for
+passing a limit or for a mistake in the garden file, 2 for a wrong option or a file that can't be read, and
+3 if the output can't be written.
 
 ## Searching
 `search` tries every plan, and every variant of an [open plan](#open-plans), on the same seeds. The search
@@ -177,9 +179,9 @@ The rules:
   side branches. That a formula reads the right neighbor is only tested.
 - **Growing.** Next week's plant is each part's replacement, in order, and each of those is worked out
   from last week's plant alone. Which replacement the rules give is only tested.
-- **Size.** A week's growth never comes to more parts than the limit. It's only tested that the starting
-  plant is limited too, and that a vine within the limit isn't stopped. This doesn't limit memory: brackets
-  aren't counted, so a rule such as `Tip -> [self]` takes more every week.
+- **Size.** Neither the starting plant nor a week's growth ever comes to more parts or more side branches
+  than the limits. It's only tested that a vine within them isn't stopped. The memory that a vine takes was
+  measured by hand.
 - **Positions.** Each part starts where the one below it ends.
 - **Cutting.** A cut removes the part that it's made in, or leaves a stub of it, and removes everything
   beyond. Every other part stays as it was, where it was, on the part that bore it. A step's count of cuts

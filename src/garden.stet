@@ -196,7 +196,7 @@ fn Draft.replacement(edit self, subject: Kind?) -> Replacement {
     } else if depth > 0 and @reader.eat("]") {
       depth -= 1
 
-      // Empty brackets aren't parts, so they would fill memory without ever reaching the limit.
+      // Empty brackets aren't counted, so they would fill memory without ever reaching a limit.
       if pieces.last() is some(:open) { _ = pieces.pop() } else { pieces.push(:close) }
     } else if @reader.eat("self") {
       kind = subject else fail @error(at, "there's no `self` yet at the start")

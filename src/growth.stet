@@ -3,7 +3,7 @@ import ./brackets { depth, is_balanced }
 import ./formula { Condition, Fault, Number, Problem, Scene }
 import ./luck { Luck }
 import ./plant { Kind, Part, Plant, Symbol }
-import ./size { PartLimit }
+import ./size { PartLimit, Tally }
 
 pub type Field = length | angle | value(slot: Int)
 pub type Settings = List<(Field, Number)>
@@ -48,10 +48,8 @@ pub data Rule {
 pub data Signal { line: Int, slot: Int, level: Number }
 pub data Rules { signals: List<Signal> = [], rules: List<Rule> = [] }
 
-pub data TooManyParts {}
-
-// Returns next week's plant. It gives up as soon as that has too many parts, however many more it
-// would have had.
+// Returns next week's plant. It gives up as soon as that is too large, however much more it would
+// have grown.
 pub fn Rules.grow(self, last_week: Scene, max_parts: PartLimit) -> Plant uses nothing {
   // Each symbol is replaced, in its place, by something that depends only on last week's plant.
   claim if succeeds {
@@ -64,14 +62,14 @@ pub fn Rules.grow(self, last_week: Scene, max_parts: PartLimit) -> Plant uses no
   claim if succeeds { is_balanced(result) }
   claim if succeeds { size.is_within(result, max_parts) }
 
-  var next: Plant = [], parts = 0
+  var next: Plant = [], tally = Tally()
   for at in 0..last_week.survey.symbols.size {
     invariant depth(next) == depth(last_week.survey.symbols[..at])
-    invariant parts == next.count(symbol => symbol is :part(_)) <= max_parts
+    invariant identical(tally.seen, next)
+    invariant if is_balanced(next) { size.is_within(next, max_parts) }
 
     grown = @successor(last_week, at)
-    parts += plant.count_parts(grown)
-    if parts > max_parts { fail TooManyParts {} }
+    tally.add(grown, max_parts)
     proof brackets.depths_add(next, grown)
     next.append(grown)
   }

@@ -16,7 +16,7 @@ data Options {
   seed: Natural?,                                   // use this seed, and not the file's
   weeks: Natural?,                                  // grow for this many weeks, and not the file's
   svg: cli.File?,                                   // also draw a picture, in this file
-  max_parts: PartLimit = garden.default_max_parts,  // stop if a vine has more parts than this
+  max_parts: PartLimit = garden.default_max_parts,  // allow so many parts, and twice the branches
   command: Command,
 }
 

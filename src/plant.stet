@@ -24,5 +24,3 @@ pub fn Part.heading(self) -> F64 { @angle % 360.0 }
 pub type Symbol = part(Part) | open | close
 
 pub type Plant = List<Symbol>
-
-pub fn count_parts(symbols: [Symbol]) -> Int { symbols.count(symbol => symbol is :part(_)) }

@@ -1,11 +1,10 @@
 // Grows a garden's vine week by week, under one plan.
 import ./formula { Fault, Problem, Scene }
 import ./garden { Garden }
-import ./growth { TooManyParts }
 import ./luck { Luck }
 import ./plant { Part, Plant }
 import ./pruning { Dice, Plan }
-import ./size
+import ./size { Tally, TooMany }
 import ./survey { Survey, TooLong }
 
 // The vine at the end of a week, after it has grown and been cut. Week 0 is the starting plant.
@@ -32,7 +31,7 @@ pub fn run(setup: Garden, plan: Plan, seed: u64, visit: fn(Week)) -> Week uses n
     (line, reason): (Int?, Text) = match cause {
       Fault(fault) => (some(fault.line), fault.problem.message)
       TooLong(_) => (none, "the vine is too long to measure")
-      TooManyParts(_) => (none, too_many_parts(setup.max_parts))
+      TooMany(what) => (none, too_many(what, setup.max_parts))
     }
 
     fail Stopped { plan: plan.name, seed, week: number, line, reason }
@@ -41,8 +40,13 @@ pub fn run(setup: Garden, plan: Plan, seed: u64, visit: fn(Week)) -> Week uses n
   last
 }
 
-fn too_many_parts(limit: Int) -> Text {
-  "the vine has more parts than the limit of {limit.with_commas()} (--max-parts {limit})"
+fn too_many(what: TooMany, max_parts: Int) -> Text {
+  (things, limit, source) = match what {
+    :parts => ("parts", max_parts, "--max-parts")
+    :side_branches => ("side branches", 2 * max_parts, "twice --max-parts")
+  }
+
+  "the vine has more {things} than the limit of {limit.with_commas()} ({source} {max_parts})"
 }
 
 // The starting plant sprouts from a bud at the root, as if by a rule.
@@ -58,7 +62,8 @@ fn sow(setup: Garden, seed: u64) -> Week {
     fail Fault { line: setup.start.line, problem }
   }
 
-  if plant.count_parts(seedling) > setup.max_parts { fail TooManyParts {} }
+  var tally = Tally()
+  tally.add(seedling, setup.max_parts)
   Week { ..pot, vine: Survey(seedling) }
 }
 

@@ -1,11 +1,68 @@
 // How large a vine may grow. Its memory goes on parts and on brackets, so both are limited.
+import ./brackets { depth, is_balanced }
 import ./plant { Symbol }
 import ./tidying { tidied }
 
 pub type PartLimit = Int where it >= 1
+pub type TooMany = parts | side_branches
 
 // Tidying drops the brackets that have no part inside, so those aren't counted.
 pub spec fn is_within(symbols: [Symbol], max_parts: Int) -> Bool {
   symbols.count(symbol => symbol is :part(_)) <= max_parts
     and tidied(symbols, symbols.size).count(symbol => symbol is :open) <= 2 * max_parts
+}
+
+// How many `[` come after the last of any other symbol.
+spec fn opens_at_end(symbols: [Symbol]) -> Int {
+  claim result >= 0
+
+  if symbols.last() is some(:open) { opens_at_end(symbols[..symbols.size - 1]) + 1 } else { 0 }
+}
+
+// Measures a plant from its root as it's made, so that one that's too large needn't be finished.
+pub type Tally {
+  parts: Int = 0,
+  branches: Int = 0,
+  unfilled: Int = 0,  // open branches, which don't count until they have a part
+  pub readonly seen: ProofOnly<List<Symbol>> = proof_only([]),
+}
+  claim @parts == @seen.count(symbol => symbol is :part(_))
+  claim @branches + @unfilled == tidied(@seen, @seen.size).count(symbol => symbol is :open)
+  claim @unfilled == opens_at_end(tidied(@seen, @seen.size))
+  claim if depth(@seen) is some(open) { @unfilled <= open }
+
+pub fn Tally.new() -> Tally {
+  claim result.seen.size == 0
+
+  Tally {}
+}
+
+// Counts the plant's next symbols, and fails if it's now over a limit.
+pub fn Tally.add(edit self, symbols: [Symbol], max_parts: PartLimit) {
+  claim identical(@seen, old @seen + symbols)
+  claim if is_balanced(@seen) { succeeds == is_within(@seen, max_parts) }
+
+  for at, symbol in symbols {
+    invariant identical(@seen, old @seen + symbols[..at])
+
+    @count(symbol)
+  }
+
+  if @parts > max_parts { fail TooMany.parts }
+  if i128(@branches) > 2 * i128(max_parts) { fail TooMany.side_branches }
+}
+
+fn Tally.count(edit self, symbol: Symbol) {
+  claim identical(@seen, old @seen + [symbol])
+
+  proof tidying.ignores_the_rest(@seen, @seen + [symbol], @seen.size)
+  @seen = proof_only(@seen + [symbol])
+  match symbol {
+    :open => @unfilled += 1
+    :close => if @unfilled > 0 { @unfilled -= 1 }
+    :part(_) => {
+      @parts += 1
+      @branches += replace(edit @unfilled, 0)
+    }
+  }
 }

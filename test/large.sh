@@ -75,25 +75,29 @@ grep -q '^p/1/1/1 ' out
 grep -Eq '^unpruned +131072 ' out
 [ "$(grep -c 'class="tip"' bushy.svg)" = 131072 ]
 
-# Expects a runaway vine to be stopped in a week, by the usual limit.
+# Expects a runaway vine to be stopped in a week, by one of the usual limits.
 expect_stop() {
-  week=$1
-  shift
+  limit=$1
+  week=$2
+  shift 2
   code=0
   "$PROGRAM" "$@" --svg runaway.svg > out 2> err || code=$?
   [ "$code" = 1 ]
   [ ! -s out ]
   [ ! -e runaway.svg ]
-  grep -q "1,000,000 .*--max-parts.* week $week of plan unpruned with seed 1" err
+  grep -q "more $limit .*--max-parts.* week $week of plan unpruned with seed 1" err
 }
+
+parts='parts than the limit of 1,000,000'
+branches='side branches than the limit of 2,000,000'
 
 cat > doubling.vine <<'END'
 trellis 60 by 60 weeks 30
 start Tip
 rule Tip -> Stem(length = 5) [Tip(angle = angle + 30)] self
 END
-expect_stop 19 grow doubling.vine
-expect_stop 19 search doubling.vine
+expect_stop "$parts" 19 grow doubling.vine
+expect_stop "$parts" 19 search doubling.vine
 
 # Week 2 has just a million parts, and week 3 would have a billion.
 awk 'BEGIN {
@@ -103,4 +107,30 @@ awk 'BEGIN {
 
 "$PROGRAM" grow thousandfold.vine --weeks 2 > out
 grep -Eq '^ +2 +1000000 ' out
-expect_stop 3 compare thousandfold.vine
+expect_stop "$parts" 3 compare thousandfold.vine
+
+# These two gain brackets much faster than parts.
+cat > wrapping.vine <<'END'
+trellis 90 by 120 weeks 60 start Tip
+rule Tip when week <= 19 or week = 40 -> [Tip] [Tip]
+rule Tip -> [self]
+END
+expect_stop "$branches" 21 compare wrapping.vine
+
+cat > nested.vine <<'END'
+trellis 90 by 120 weeks 60 start Tip
+rule Tip -> [[[[[[[[self]]]]]]]] [[[[[[[[Tip]]]]]]]]
+END
+expect_stop "$branches" 17 grow nested.vine
+
+# Week 2 has just a million parts and two million side branches. Week 3 has a million more branches.
+awk 'BEGIN {
+  print "trellis 60 by 60 weeks 3 start Tip rule Bud -> [self] rule Tip when week = 1 ->"
+  for (i = 0; i < 1000; i++) print "Tip"
+  print "rule Tip ->"
+  for (i = 0; i < 1000; i++) print "[[Bud]]"
+}' > full.vine
+
+"$PROGRAM" grow full.vine --weeks 2 > out
+grep -Eq '^ +2 +0 ' out
+expect_stop "$branches" 3 search full.vine
