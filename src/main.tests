@@ -112,6 +112,31 @@ test "a file from Windows reads the same" with scenarios {
   })
 }
 
+test "a carriage return alone ends a comment, and counts as a line" with scenarios {
+  with_tool(() => {
+    lines = [
+      "trellis 90 by 120 weeks 2",
+      "start Tip # a seedling",
+      "rule Tip -> Stem(length = 10) self",
+      "plan a week 1: pinch",
+    ]
+
+    expect run_on(lines.join("\r") + "\r", "search g").stdout == """
+      Plans tried: 2, kept: 2, best by cover
+
+      Seed 1
+      plan      tips  flowers  shoots beyond  cover %  cuts  bloom  won-tied-lost
+      unpruned     1        0              0        2     0      0          0-1-0
+      a            0        0              0        1     1      0          0-0-1
+
+      """
+
+    mixed = "trellis 90 by 120 weeks 2\r\n# a seedling\rstart Tip\nrule Tip -> Twig\r"
+    expect run_on(mixed, "compare g")
+      == refusal(1, "line 4, column 13: expected Tip, Bud, Stem, Leaf or Flower, but found `Twig`")
+  })
+}
+
 test "each failure has its message and exit code" with scenarios {
   with_tool(() => {
     expect run_command("grow x") == refusal(2, "\"x\": no such file or folder")
