@@ -24,6 +24,35 @@ test "statements may come in any order, and run over several lines" {
   expect read.rules.rules[0].replacement.pieces == [:open, :fresh(:leaf, []), :close, :same([])]
 }
 
+table LineEnd     | text: Str {
+  feed            | "\n"
+  carriage_return | "\r"
+  both            | "\r\n"
+}
+
+table Line     | text: Str {
+  blank        | ""
+  comment      | "# rule Tip -> nothing"
+  rule         | "rule Tip -> Bud # a comment"
+  signal       | "signal sap = 1"
+  plan         | "plan p # a comment"
+  unnamed_plan | "plan"
+  step         | "week 1: pinch where # a comment"
+  condition    | "order = 0"
+}
+
+test "a file reads the same, mistakes and all, however each line ends" (lines: [(Line, LineEnd)]) {
+  var mixed = "{basics}plan first ", plain = copy mixed
+  for (line, end) in lines {
+    // These two would be one line end, and not a blank line.
+    if mixed.ends_with("\r") and line is :blank and end is :feed { continue }
+    mixed.add("{line.text}{end.text}")
+    plain.add("{line.text}\n")
+    expect complaint(mixed) == complaint(plain)
+    if complaint(plain) == "none" { expect parse(mixed) == parse(plain) }
+  }
+}
+
 test "empty brackets are dropped as they're read" {
   rules = parse("{basics} rule Bud -> [] [[] Leaf] [[]] rule Leaf -> []").rules.rules
   expect rules[0].replacement.pieces == [:open, :fresh(:leaf, []), :close]
