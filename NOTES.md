@@ -62,6 +62,7 @@
   an `across` within a millionth of a centimeter of 0 is 0. So `0.1 + 0.2 = 0.3`, as on paper.
 - In a formula, `50%` is just 0.5, even beside `height`. A trellis's size, a trim's height and a pinch's
   length can't be percentages.
+- A plan's name has to be on the same line as the word `plan`, whichever way the lines end.
 - A formula may nest 200 deep.
 - The terminal's sketch leaves out leaves.
 - A try's name is spelled as a value's is, and two plans may use the same one. It can't be that of a value

@@ -76,7 +76,8 @@ by fewer cuts, and then in the order written, with `unpruned` first.
       week 3: pinch
       week 8 onward every 2: trim to trellis
 
-Line breaks and indents are free, and `#` starts a comment.
+Line breaks and indents are free, and `#` starts a comment. A line ends at a carriage return, a line feed
+or the two together, and a file may mix them.
 
 ### Rules
 The parts are `Tip`, `Bud`, `Stem`, `Leaf` and `Flower`. They're written from the root upward, with

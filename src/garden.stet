@@ -46,7 +46,9 @@ type Draft {
   try_places: List<(Text, Size)> = [],  // where each try is named
 }
 
-pub fn parse(text: Str) -> Garden {
+pub fn parse(file: Str) -> Garden {
+  // The scanner ends a comment, and counts a line, only at a line feed.
+  text = file.replace("\r\n", "\n").replace("\r", "\n")
   var draft = Draft { reader: Reader(text), lines: scan.LineIndex(text) }
   while draft.reader.input.skip_to_token() is not none {
     draft.statement() catch TooDeep(_) {
