@@ -22,6 +22,7 @@
 11. No plan that's within a search's limits and left off its list outranks one that's on it.
 12. A search doesn't hold every variant's plant in memory.
 13. Pinching one tip back takes just that length off its shoot, or all of the shoot if it's shorter.
+14. Moving a test without `random` within an `and` or an `or` never changes a roll.
 
 ## Other rules
 - The counts are of all the tips, all the flowers, and the shoots that reach beyond the trellis. Tips and
@@ -31,11 +32,13 @@
 - Adding a `chance` or a `random` changes the rolls of those written after it: in the signals, in the
   start, or in the rules for the same kind of part. Adding a plan changes none.
 - Each part rolls its own `random` in a step's `where`, and a later step of that week gets its next
-  roll, as does a second `random` in the same step. The roll isn't used up if the tests without `random`
-  settle the answer, in whatever order they're written.
+  roll, as does a second `random` in the same step. An `and` or an `or`, however deep, uses up no roll if
+  its tests without `random` settle its answer.
   So `random(0, 1) < 0.5 and order = 1` uses a roll only of the parts of order 1.
   But `random(0, 1) < 0.5 * order` uses one of every part, even on the main stem.
-- `and` and `or` stop once they know the answer.
+- `and` and `or` are read from left to right, and stop once they know the answer. A mistake in a test
+  that's skipped never stops the command. One that's reached does, even if a later test would have settled
+  the answer. A `random` on the way to it is then tried without using up its roll.
 - `-> nothing` drops just that part, and what was above it moves down. Only a cut takes what's beyond.
 - An angle is from straight up, so turning one stem moves what's beyond it, but doesn't turn it.
 - The trellis's edges belong to it, to within a millionth of a centimeter. Below the root is beyond it.

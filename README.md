@@ -162,7 +162,8 @@ luck that another grows by.
 
 The one limit is that a plan's `random`s share a part's rolls for the week, and take them in turn. So
 if two steps use `random` in one week, or one step uses it twice, the first can change what the second
-rolls.
+rolls. But an `and` or an `or` takes no roll when its tests without `random` settle its answer, wherever
+they're written in it. So `random(0, 1) < 0.5 and order = 1` takes a roll only of the parts of order 1.
 
 ## What's proved, and what's tested
 Each rule below is proved for every plant, apart from what it says is only tested. They all share three gaps:
@@ -225,6 +226,8 @@ Only tested:
   against exact arithmetic.
 - That a cut on one shoot doesn't change another's luck, under generated rules and plans, even if a
   signal from the cut makes it try more rolls. That separate rolls are independent.
+- That a `where` takes just the rolls that it needs, and that moving a test without `random` changes none,
+  for generated ones that nest in every way.
 - That a vine and its mirror image have the same cover, for generated vines.
 - That drawings put each part in its place, and that each drawing and row is of the plan, week and seed
   that it names. The SVG is checked as text, and not in a browser.

@@ -80,11 +80,7 @@ pub fn Number.evaluate(self, scene: Scene, at: Int, dice: fn(Int) -> F64) -> F64
     }
     :call(function, first, second) => {
       a = first.evaluate(scene, at, dice)
-      b = second.evaluate(scene, at, dice)
-      match function {
-        :min => min(a, b)
-        :max => max(a, b)
-      }
+      function.apply(a, second.evaluate(scene, at, dice))
     }
     :random(roll, first, second) => {
       a = first.evaluate(scene, at, dice)
@@ -149,7 +145,14 @@ pub fn difference(a: F64, b: F64) -> F64 {
   if (a - b).abs() <= 1.0e-10 * max(a.abs(), b.abs()) { 0.0 } else { a - b }
 }
 
-fn Operator.apply(self, a: F64, b: F64) -> F64 {
+pub fn Function.apply(self, a: F64, b: F64) -> F64 {
+  match self {
+    :min => min(a, b)
+    :max => max(a, b)
+  }
+}
+
+pub fn Operator.apply(self, a: F64, b: F64) -> F64 {
   finite(match self {
     :plus => difference(a, -b)
     :minus => difference(a, b)
@@ -163,7 +166,7 @@ fn finite(number: F64) -> F64 {
   number
 }
 
-fn Comparison.holds(self, a: F64, b: F64) -> Bool {
+pub fn Comparison.holds(self, a: F64, b: F64) -> Bool {
   excess = difference(a, b)
   match self {
     :at_most => excess <= 0.0

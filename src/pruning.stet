@@ -5,6 +5,7 @@ import ./cutting { Cut, Pruned }
 import ./formula { Condition, Fault, Scene }
 import ./plant { Kind }
 import ./ranking { Count, Rank, is_ascending }
+import ./rolls
 import ./shortening { site }
 import ./survey { Place, Survey }
 import ./trellis { hair }
@@ -136,40 +137,20 @@ fn Selection.cuts(self, vine: Survey, fitting: [Int]) -> List<Cut?> {
 // Whether the condition holds for the part at `at`.
 fn Dice.test(edit self, condition: Condition, scene: Scene, at: Int) -> Bool {
   luck = scene.survey.part(at).luck
-  before = @rolled.get(luck) else first_dice(luck, scene.week)
-  var own = copy before
-  holds = condition.holds(scene, at, _ => own.float())
+  var own = @rolled.get(luck) else first_dice(luck, scene.week)
+  var spare = copy own, needed: Set<Int>? = none
 
-  // A roll is used up only if it mattered. Otherwise a step that's about other shoots would change
-  // this one's luck, just by having its `random` first.
-  if next_roll(own) != next_roll(before) and could_be(not holds, condition, scene, at) {
-    @rolled[luck] = own
-  }
+  // A roll is used up only if it can matter. Otherwise a test that's about other shoots would
+  // change this one's luck, just by having its `random` first. A `random` that can't matter is
+  // still read, from a copy of the dice, since it decides whether a mistake after it is reached.
+  holds = condition.holds(scene, at, roll => {
+    if needed is none { needed = rolls.needed(condition, scene, at) }
+    unused = spare.float()
+    if needed?.has(roll) == true { own.float() } else { unused }
+  })
 
+  if needed?.is_empty() == false { @rolled[luck] = own }
   holds
-}
-
-// Whether the tests that leave nothing to chance allow the condition to have this answer.
-fn could_be(answer: Bool, condition: Condition, scene: Scene, at: Int) -> Bool {
-  match condition {
-    :opposite(inner) => could_be(not answer, inner, scene, at)
-    :all_of(tests) if answer => tests.all(each => could_be(answer, each, scene, at))
-    :any_of(tests) if not answer => tests.all(each => could_be(answer, each, scene, at))
-    :all_of(tests) | :any_of(tests) => tests.any(each => could_be(answer, each, scene, at))
-    :compare(_, _, _) | :is_kind(_, _) | :outside(_) => {
-      unrolled = random.new(0)
-      var dice = copy unrolled
-
-      // The step itself may have skipped this test, so one that has no answer isn't a mistake.
-      holds = condition.holds(scene, at, _ => dice.float()) catch _ { return true }
-      holds == answer or next_roll(dice) != next_roll(unrolled)
-    }
-  }
-}
-
-fn next_roll(dice: Rng) -> u64 {
-  var ahead = copy dice
-  ahead.next()
 }
 
 // These are apart from the dice that the part grows by.

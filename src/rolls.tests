@@ -1,7 +1,6 @@
 // Checks which rolls a step's `where` takes, for generated ones that nest in every way. Each is
 // tried on a lone tip, whose order and length are 0.
 import random { Rng }
-import ./formula { Scene }
 import ./pruning { Dice }
 import ./reader { Reader }
 import ./samples { spelled }
