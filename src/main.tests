@@ -75,6 +75,31 @@ test "--runs sums up what each seed grows by itself" with scenarios {
   })
 }
 
+test "a mean that ends in a half goes up" with scenarios {
+  with_tool(() => {
+    text = "trellis 90 by 120 weeks 1 start Bud rule Bud chance 40% -> Flower"
+    (seed, mean) = each((17, "0.3"), (15, "0.4"))  // exactly 0.25 and 0.35
+    expect run_on(text, "{each("compare", "search")} g --runs 20 --seed {seed}").stdout
+      .contains("unpruned  0.0 (0-0)  {mean} (0-1)  ")
+  })
+}
+
+test "a search of the example rounds each half up" with scenarios {
+  with_tool(() => {
+    expect run_on(example.utf8_lossy(), "search g --runs 20").stdout == """
+      Plans tried: 4, kept: 4, best by cover
+
+      Mean (least-most) of seeds 1 to 20
+      plan                  tips      flowers  shoots beyond       cover %       cuts         bloom  won-tied-lost
+      pinch-twice     7.2 (5-10)   9.2 (6-14)      2.7 (1-4)  39.3 (29-48)  4.0 (4-4)  32.5 (17-46)         0-20-0
+      pinch-and-trim   3.8 (1-5)  10.6 (6-17)      0.0 (0-0)  38.8 (30-48)  6.1 (4-8)  41.6 (29-53)         8-1-11
+      pinch-once       3.0 (3-3)  11.0 (7-14)      2.3 (1-3)  33.1 (27-37)  1.0 (1-1)  65.1 (46-82)         2-0-18
+      unpruned         1.0 (1-1)    5.4 (2-9)      1.0 (1-1)  13.1 (11-16)  0.0 (0-0)  41.4 (30-52)         0-0-20
+
+      """
+  })
+}
+
 test "--svg draws each week or each plan, and changes nothing that's printed" with scenarios {
   with_tool(() => {
     (command, panels) = each(("grow", 4), ("compare", 2), ("compare --runs 3", 2))
