@@ -57,6 +57,18 @@ test "every plan is averaged over the same seeds, in every column" {
   }
 }
 
+test "a mean is the nearest tenth to the exact one, and the higher of two" (base: u32) {
+  for runs in [2, 3, 4, 7, 20, 40, 100] {
+    for extra in 0..runs {
+      sample = List.filled_by(runs, at => Int(base) + if at < extra { 1 } else { 0 })
+      (mean, _) = summary(sample).cut(' ')
+      expect mean.find('.') == mean.size - 2
+      tenths = mean.replace(".", "").to_int() else panic("not a mean")
+      expect (2 * tenths - 1) * runs <= 20 * sample.sum() < (2 * tenths + 1) * runs
+    }
+  }
+}
+
 test "a diary counts and draws each week after its cuts, and sketches the last" {
   setup = pea(5)
   weeks = weeks_of(setup, setup.plans[3], 5)

@@ -51,7 +51,9 @@ fn Entry.row(self, first: Entry, goal: Int) -> Text {
   var cells: List<Text> = [@name]
   for at in 0..6 {
     sample = @column(at).sorted()
-    mean = (F64(sample.sum()) / F64(sample.size)).to_fixed(1)
+    hundredths = 100 * sample.sum() / sample.size
+    tenths = hundredths / 10 + if hundredths % 10 >= 5 { 1 } else { 0 }
+    mean = "{tenths / 10}.{tenths % 10}"
     cells.push(
       if sample is [only] { "{only}" } else { "{mean} ({sample[0]}-{sample[sample.size - 1]})" }
     )
