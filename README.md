@@ -18,6 +18,8 @@ lucky, so `--runs` averages over many:
     pinch-twice     7.3 (3-11)   8.6 (3-15)      2.9 (1-5)  39.2 (25-50)   4.0 (4-4)
     pinch-and-trim   4.1 (1-8)  10.9 (5-21)      0.0 (0-0)  39.3 (23-50)  6.1 (4-10)
 
+A mean is rounded to one decimal, with halves going up.
+
 A *shoot* is the main stem or one side branch, and is *beyond* if any of it is off the trellis.
 *Cover* divides the trellis into 10 by 10 cells. One that a stem runs through counts whole, and so does
 one where a stem runs along the trellis's own edge. Any other counts a half for each of its sides that
@@ -41,7 +43,7 @@ above asks when two pinches should come, before a final trim:
     plan            tips      flowers  shoots beyond       cover %        cuts         bloom  won-tied-lost
     two/6/7    3.1 (0-5)  13.1 (6-20)      0.0 (0-0)  44.5 (34-54)   3.5 (2-6)  48.1 (30-68)        0-100-0
     two/5/12  6.4 (3-10)    3.3 (0-8)      0.0 (0-0)  44.1 (33-54)  8.2 (6-11)   22.5 (9-35)        42-7-51
-    two/4/12  6.0 (3-11)    3.5 (0-7)      0.0 (0-0)  42.8 (27-53)  8.0 (5-10)  34.0 (13-48)        33-9-58
+    two/4/12  6.0 (3-11)    3.5 (0-7)      0.0 (0-0)  42.8 (27-53)  8.0 (5-10)  34.1 (13-48)        33-9-58
 
 *Bloom* is the season's display: the sum of the flowers column that `grow` prints. `won-tied-lost` counts
 the seeds on which a row's goal is above, equal to and below the first row's. Here the runner-up wins

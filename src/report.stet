@@ -112,8 +112,9 @@ fn summaries(outcomes: [Outcome]) -> List<Text> {
 fn summary(sample: [Int]) -> Text {
   if sample is [only] { return "{only}" }
   ordered = sample.sorted()
-  mean = F64(sample.sum()) / F64(sample.size)
-  "{mean.to_fixed(1)} ({ordered[0]}-{ordered[ordered.size - 1]})"
+  tenths =
+    sample.sum().mul_div(10, sample.size, :half_up) else panic("a mean of counts is in range")
+  "{tenths / 10}.{tenths % 10} ({ordered[0]}-{ordered[ordered.size - 1]})"
 }
 
 fn row(label: Str, take cells: List<Text>) -> List<Text> {

@@ -46,7 +46,7 @@ Mean (least-most) of seeds 1 to 100
 plan            tips      flowers  shoots beyond       cover %        cuts         bloom  won-tied-lost
 two/6/7    3.1 (0-5)  13.1 (6-20)      0.0 (0-0)  44.5 (34-54)   3.5 (2-6)  48.1 (30-68)        0-100-0
 two/5/12  6.4 (3-10)    3.3 (0-8)      0.0 (0-0)  44.1 (33-54)  8.2 (6-11)   22.5 (9-35)        42-7-51
-two/4/12  6.0 (3-11)    3.5 (0-7)      0.0 (0-0)  42.8 (27-53)  8.0 (5-10)  34.0 (13-48)        33-9-58
+two/4/12  6.0 (3-11)    3.5 (0-7)      0.0 (0-0)  42.8 (27-53)  8.0 (5-10)  34.1 (13-48)        33-9-58
 END
 
 expect_exit 2 "$PROGRAM" grow missing
