@@ -1,9 +1,9 @@
 # Notes
 
 ## Open questions
-- `pinch 2 highest back 20` passes over a tip that the first choice's cut takes off, such as one on a side
-  shoot just below the leader, and goes on to the next. The ticket says only that the rank reads the tip,
-  so this follows rule 8. Is that what's wanted?
+- `pinch where random(0, 1) < 0.5 and 1 / length > 2 and order = 1` uses up no roll of a tip on the main
+  stem. But it's still read from left to right, so on half of the seeds it reaches the division by zero, and
+  stops the command. Should a mistake behind a roll that can't matter be passed over instead?
 
 ## What must always hold
 1. Every part grows from last week's plant. None sees what another became this week.
@@ -22,6 +22,7 @@
 11. No plan that's within a search's limits and left off its list outranks one that's on it.
 12. A search doesn't hold every variant's plant in memory.
 13. Pinching one tip back takes just that length off its shoot, or all of the shoot if it's shorter.
+    Only on a shoot that's kilometers long may rounding move the cut.
 14. Moving a test without `random` within an `and` or an `or` never changes a roll.
 
 ## Other rules

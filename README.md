@@ -31,7 +31,8 @@ and no picture, if the starting plant or a week's growth before its cuts has mor
 or more than 2,000,000 side branches. Each pair of brackets is one side branch, unless there's no part
 anywhere inside it. `--max-parts N` allows N parts, and twice as many side branches. The exit code is 1 for
 passing a limit or for a mistake in the garden file, 2 for a wrong option or a file that can't be read, and
-3 if the output can't be written.
+3 if the output can't be written. The picture is saved first, so if it can't be, no table is printed.
+Pictures have no size limit, and a large vine's can come to hundreds of megabytes.
 
 ## Searching
 `search` tries every plan, and every variant of an [open plan](#open-plans), on the same seeds. The search
@@ -58,7 +59,7 @@ by fewer cuts, and then in the order written, with `unpruned` first.
 | `--max-cuts N` | drops a plan that makes more cuts in the season, on any seed |
 | `--top N` | lists that many rows, and not 10 |
 | `--runs N` | averages over that many seeds |
-| `--svg FILE` | draws the listed rows, on the first seed. If no plan is kept, there's no picture |
+| `--svg FILE` | draws the listed rows, on the first seed. If no plan is kept, it draws nothing, and leaves an older FILE alone |
 
 ## A garden file
 
@@ -102,7 +103,7 @@ week's plant,** so a signal that reads `above.auxin` travels down one part a wee
 | Write | For |
 |-|-|
 | `age`, `length`, `angle`, or a name of yours | the part's own numbers |
-| `height`, `across` | where its upper end is, in cm above and to the right of the root |
+| `height`, `across` | where it is, in cm above and to the right of the root. For a stem that's its far end, even when it hangs |
 | `order` | how many brackets it's in: 0 on the main stem, 1 on a side branch, and so on |
 | `outside` | whether any of it is beyond the trellis |
 | `below.age`, `above.above.auxin` | any of those, of a neighbor. With no such neighbor, it's 0 or false |
@@ -117,7 +118,7 @@ is the part that bears it, and above its last part there's nothing.
 ### Plans
 There's always a plan called `unpruned`. A step's time is `week 3:`, `week 3 to 9:` or
 `week 3 onward:`, and the last two may end with `every 2`. Cuts come after that week's growth, in the
-order written, and each sees the plant as the one before left it.
+order written, and each sees the plant as the one before left it. A step after the last week does nothing.
 
 | Step | What it removes, with everything beyond it |
 |-|-|
@@ -129,7 +130,8 @@ order written, and each sees the plant as the one before left it.
 
 `highest`, `lowest` and `oldest` choose one part at a time, and pass over any that an earlier choice
 takes off, until they have enough or none is left. So `cut 2 lowest Stem where order = 1` takes two side
-shoots, while `cut 2 highest Stem` takes an upright vine's top two stems, in one cut.
+shoots if they rise. If one droops, both choices may go to its last two stems, and the other is left.
+`cut 2 highest Stem` takes an upright vine's top two stems, in one cut.
 
 `back` measures down from the tip, along the stems of its own shoot and around every bend, and leaves the
 stem that it ends in as a stub. The rank and the `where` read the tip, and not the place of the cut.
@@ -138,6 +140,9 @@ stem that it ends in as a stub. The rank and the `where` read the tip, and not t
   the one nearest the tip. `back 0` is a plain pinch.
 - A shoot that's shorter than the length goes whole, from its first part. The cut never goes on into the
   shoot that bears it.
+- A rank passes over a tip that an earlier choice's cut takes off, even if that tip's own cut would have been
+  lower. So `pinch 2 highest back 25` can take less from a vine with two tips than `pinch back 25` does.
+- On a shoot that's kilometers long, rounding may move the cut.
 
 ### Open plans
 Before its steps, a plan may name whole numbers to try, from 0 up:
@@ -233,7 +238,8 @@ Only tested:
 - That a vine and its mirror image have the same cover, for generated vines.
 - That drawings put each part in its place, and that each drawing and row is of the plan, week and seed
   that it names. The SVG is checked as text, and not in a browser.
-- Reading the file, formulas, averages, `won-tied-lost`, and that the rest of the program doesn't crash.
+- Reading the file and its line ends, formulas, averages and their rounding, `won-tied-lost`, and that the
+  rest of the program doesn't crash.
 
 Checked as it runs: that a chance, a length, a division or a very large number makes sense, and any
 index or sum that the compiler didn't prove safe.

@@ -553,6 +553,10 @@ test "a search that keeps nothing prints one line, and draws nothing" with scena
     expect run_on(forked, "search g --plan twice --max-cuts 0 --svg out.svg")
       == CommandResult { stdout: "Plans tried: 7, kept: 0, best by cover\n" }
     expect read_file("out.svg") is none
+
+    write_file("out.svg", "an older picture")
+    expect run_command("search g --plan twice --max-cuts 0 --svg out.svg").exit_code == 0
+    expect read_file("out.svg") == "an older picture"
   })
 }
 

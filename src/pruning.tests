@@ -47,7 +47,7 @@ test "the oldest parts go first, wherever they are" {
 
 fn stem(length: F64, angle: F64) -> Symbol { :part(Part { kind: :stem, length, angle }) }
 
-test "a stem is as high as its upper end" {
+test "a stem is as high as its far end, even when it hangs" {
   // The first branch runs from 0 up to 18, and the last from 10 down to 4.
   vine: Plant = [:open, stem(18.0, 0.0), :close, stem(10.0, 0.0), :open, stem(6.0, 180.0), :close]
   stems = Selection { kind: :stem }
@@ -55,6 +55,15 @@ test "a stem is as high as its upper end" {
     == "S[S]"
   expect spelling(prune(vine, :remove(Selection { ..stems, only: (:lowest, 1) })).left.symbols)
     == "[S]S"
+}
+
+test "the two lowest stems may both be on one shoot, if it droops" {
+  (angle, left) = each((80.0, "SS"), (100.0, "S[S]S[SSS]"))
+  side: Plant = [:open, stem(10.0, angle), stem(10.0, angle), stem(10.0, angle), :close]
+  node = [stem(20.0, 0.0)] + side
+  on_the_side = Condition.compare(:measure([], :order), :equal, :constant(1.0))
+  lowest = Selection { kind: :stem, only: (:lowest, 2), condition: on_the_side }
+  expect spelling(prune(node + node, :remove(lowest)).left.symbols) == left
 }
 
 test "a tie goes to the part that branches off first" {
