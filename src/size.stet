@@ -42,11 +42,7 @@ pub fn Tally.add(edit self, symbols: [Symbol], max_parts: PartLimit) {
   claim identical(@seen, old @seen + symbols)
   claim if is_balanced(@seen) { succeeds == is_within(@seen, max_parts) }
 
-  for at, symbol in symbols {
-    invariant identical(@seen, old @seen + symbols[..at])
-
-    @count(symbol)
-  }
+  for symbol in symbols { @count(symbol) }
 
   if @parts > max_parts { fail TooMany.parts }
   if i128(@branches) > 2 * i128(max_parts) { fail TooMany.side_branches }
@@ -55,7 +51,6 @@ pub fn Tally.add(edit self, symbols: [Symbol], max_parts: PartLimit) {
 fn Tally.count(edit self, symbol: Symbol) {
   claim identical(@seen, old @seen + [symbol])
 
-  proof tidying.ignores_the_rest(@seen, @seen + [symbol], @seen.size)
   @seen = proof_only(@seen + [symbol])
   match symbol {
     :open => @unfilled += 1

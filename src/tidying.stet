@@ -16,13 +16,6 @@ pub spec fn tidied(symbols: [Symbol], end: Int) -> [Symbol] {
   }
 }
 
-pub proof fn ignores_the_rest(start: [Symbol], whole: [Symbol], end: Int) {
-  require start.is_prefix_of(whole), end <= start.size
-  claim identical(tidied(whole, end), tidied(start, end))
-
-  if end > 0 { ignores_the_rest(start, whole, end - 1) }
-}
-
 // Where the part at `at` ends up.
 pub spec fn moved(symbols: [Symbol], at: Int?) -> Int? { tidied(symbols, try at).size }
 
