@@ -10,21 +10,36 @@ import ./tries { Try }
 pub data WrittenStep { line: Int, text: Text }
 
 // A plan with no tries has one combination, and its one variant has the plan's own name.
-pub data WrittenPlan {
-  name: Text,
-  tries: List<Try> = [],
-  combinations: Int = 1,
-  steps: List<WrittenStep> = [],
-}
-
-// `names` is the values and signals, as in a Reader.
-pub data Catalog { plans: List<WrittenPlan>, names: List<(Text, Size)> }
+pub data WrittenPlan { name: Text, tries: List<Try> = [], steps: List<WrittenStep> = [] }
 
 // One combination of one plan, by their positions. Its variant may turn out to be left out.
 pub data Candidate { plan: Size, combination: Size }
 
+pub type Catalog {
+  pub readonly plans: List<WrittenPlan>,
+  names: List<(Text, Size)>,  // the values and signals, as in a Reader
+  firsts: List<Candidate>,    // where each plan's first variant is, which can take long to find
+}
+
+// Every variant of the plan at this position is left out.
+pub data NoVariant { plan: Size }
+
+pub fn Catalog.new(take plans: List<WrittenPlan>, take names: List<(Text, Size)>) -> Catalog {
+  var made = Catalog { plans, names, firsts: [] }
+  for plan in 0..made.plans.size {
+    // Only a try's numbers can leave a variant out, so a plan with none needn't be read again.
+    is_closed = made.plans[plan].tries.is_empty()
+    candidates = made.candidates_of(plan)
+    first = candidates.first_where(each => is_closed or made.variant(each) is not none)
+      else fail NoVariant { plan }
+    made.firsts.push(first)
+  }
+
+  made
+}
+
 pub fn Catalog.candidates_of(self, plan: Size) -> List<Candidate> {
-  List.filled_by(@plans[plan].combinations, combination => Candidate { plan, combination })
+  List.filled_by(@plans[plan].combinations(), combination => Candidate { plan, combination })
 }
 
 pub fn Catalog.all_candidates(self) -> List<Candidate> {
@@ -67,6 +82,15 @@ pub fn Catalog.first_variant(self, candidates: [Candidate]) -> Plan? {
   }
 
   none
+}
+
+// Each plan's first variant, in the order written.
+pub fn Catalog.first_variants(self) -> List<Plan> {
+  @firsts.map(first => @variant(first) else panic("a variant that was found can be read again"))
+}
+
+fn WrittenPlan.combinations(self) -> Int {
+  tries.count_combinations(@tries) else panic("a file with too many combinations is refused")
 }
 
 fn WrittenPlan.variant_name(self, numbers: [Int]) -> Text {

@@ -62,7 +62,7 @@ test "a garden follows each plan's first variant that isn't left out" {
     plan closed week 2: pinch
     """)
 
-  expect setup.plans.map(plan => plan.name) == ["unpruned", "open/1/2", "closed"]
+  expect setup.catalog.first_variants().map(plan => plan.name) == ["unpruned", "open/1/2", "closed"]
 }
 
 const lucky = """
@@ -120,7 +120,7 @@ test "a variant grows, or is left out, just as if it were written out by hand" (
     for b in [0, 2, 4] {
       by_hand = template.replace("@a", "{a}").replace("@b", "{b}")
       alone = garden.parse("{lucky} plan p {by_hand}") catch _ { continue }
-      expected.push(("p/{a}/{b}", story(alone, alone.plans[2], seed)))
+      expected.push(("p/{a}/{b}", story(alone, alone.catalog.first_variants()[2], seed)))
     }
   }
 

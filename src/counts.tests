@@ -32,7 +32,8 @@ test "plans that are mirror images have the same cover" {
     plan keep-right week 1: cut Stem where angle < 0
     """)
 
-  expect setup.plans.map(plan => of(season.run(setup, plan, 1, _ => {}).vine, setup.trellis).cover)
+  expect setup.catalog.first_variants()
+      .map(plan => of(season.run(setup, plan, 1, _ => {}).vine, setup.trellis).cover)
     == [20, 15, 15]
 }
 
@@ -67,7 +68,7 @@ test "any vine has the same counts as its mirror image" (seed: u64) {
 
 fn cover_of(start: Str) -> Int {
   setup = garden.parse("trellis 100 by 100 weeks 0 start {start}")
-  of(season.run(setup, setup.plans[0], 1, _ => {}).vine, setup.trellis).cover
+  of(season.run(setup, setup.catalog.first_variants()[0], 1, _ => {}).vine, setup.trellis).cover
 }
 
 fn stem(length: Int, angle: Int) -> Text { "Stem(length = {length}, angle = {angle})" }
@@ -107,6 +108,11 @@ test "cover grows by whole cells and by sides, week by week" {
     """)
 
   var covers = List<Int>()
-  _ = season.run(setup, setup.plans[0], 1, week => covers.push(of(week.vine, setup.trellis).cover))
+  _ = season.run(
+    setup,
+    setup.catalog.first_variants()[0],
+    1,
+    week => covers.push(of(week.vine, setup.trellis).cover),
+  )
   expect covers == [3, 5, 6, 11, 17]
 }

@@ -81,11 +81,16 @@ fn Plans.add_step(edit self, edit dice: Rng) {
 fn right_shoot(text: Str, steps: Str, seed: u64) -> List<List<Part>> {
   setup = garden.parse("{text}\nplan p {steps}")
   var weeks = List<List<Part>>()
-  _ = season.run(setup, setup.plans[setup.plans.size - 1], seed, week => {
-    weeks.push(week.vine.symbols.filter_map(symbol => {
-      if symbol is :part(part) and part.values[0] == 2.0 { some(part) } else { none }
-    }))
-  })
+  _ = season.run(
+    setup,
+    setup.catalog.first_variants()[setup.catalog.plans.size - 1],
+    seed,
+    week => {
+      weeks.push(week.vine.symbols.filter_map(symbol => {
+        if symbol is :part(part) and part.values[0] == 2.0 { some(part) } else { none }
+      }))
+    },
+  )
 
   weeks
 }
@@ -144,7 +149,7 @@ test "a part's luck in a cut is apart from its luck in growing" {
 
 fn flowers(text: Str, seed: u64) -> List<Int> {
   setup = garden.parse(text)
-  setup.plans.map(plan => {
+  setup.catalog.first_variants().map(plan => {
     vine = season.run(setup, plan, seed, _ => {}).vine
     vine.symbols.count(symbol => symbol is :part(Part { kind: :flower, .. }))
   })

@@ -4,7 +4,6 @@ import scan
 import ./catalog { Catalog, WrittenPlan, WrittenStep }
 import ./growth { Field, Piece, Replacement, Rule, Rules, Settings, Signal }
 import ./plant { Kind }
-import ./pruning { Plan }
 import ./reader { Reader }
 import ./size { PartLimit }
 import ./steps
@@ -25,7 +24,6 @@ pub data Garden {
   start: Start,
   rules: Rules,
   catalog: Catalog,                          // The first plan is always `unpruned`.
-  plans: List<Plan>,                         // the first variant of each
   max_parts: PartLimit = default_max_parts,  // Only the command line can change this.
 }
 
@@ -74,12 +72,9 @@ fn Draft.finish(self) -> Garden {
     }
   }
 
-  written = Catalog { plans: @plans, names: @reader.names }
-  var plans = List<Plan>()
-  for index, plan in written.plans {
-    first = written.first_variant(written.candidates_of(index))
-      else fail @error(@plan_places[index], "every variant of plan `{plan.name}` is left out")
-    plans.push(first)
+  written = Catalog(@plans, @reader.names) catch left_out {
+    name = @plans[left_out.plan].name
+    fail @error(@plan_places[left_out.plan], "every variant of plan `{name}` is left out")
   }
 
   Garden {
@@ -90,7 +85,6 @@ fn Draft.finish(self) -> Garden {
     start: @start else fail @missing("start Tip"),
     rules: @rules,
     catalog: written,
-    plans,
   }
 }
 
@@ -288,7 +282,7 @@ fn Draft.add_try(edit self, at: Size) {
 
   @try_places.push((name, name_at))
   plan.tries.push(Try { name, first, last, interval, after })
-  plan.combinations = tries.count_combinations(plan.tries) else {
+  if tries.count_combinations(plan.tries) is none {
     limit = tries.max_combinations.with_commas()
     fail @error(at, "plan `{plan.name}` has more combinations than the limit of {limit}")
   }

@@ -99,7 +99,8 @@ test "each plan has the steps that follow its name" {
       week 3 to 9 every 2: cut 2 oldest Stem where outside
       week 4 onward: trim to trellis
       week 5: trim to height 40
-    """).plans
+    """).catalog
+    .first_variants()
 
   expect plans.map(plan => "{plan.name} {plan.steps.size}") == ["unpruned 0", "soft 1", "hard-2 3"]
   expect plans[1].steps[0] == Step {
@@ -142,7 +143,8 @@ test "a pinch may say how far back to go" {
       week 4: pinch back 15
       week 9: pinch 2 highest back 20.5 where outside
       week 9: pinch back 0
-    """).plans[1].steps
+    """).catalog
+    .first_variants()[1].steps
 
   tips = Selection { kind: :tip }
   expect steps.map(step => step.action) == [

@@ -86,22 +86,23 @@ fn read_garden(file: cli.File, options: Options) -> Garden {
 
 fn find_plan(setup: Garden, name: Str) -> Plan {
   setup.catalog.first_variant(setup.catalog.candidates_called(name))
-    else fail Failure { exit_code: bad_request, message: no_such_plan(setup, name) }
+    else fail no_such_plan(setup, name)
 }
 
-fn no_such_plan(setup: Garden, name: Str) -> Text {
+fn no_such_plan(setup: Garden, name: Str) -> Failure {
   names = setup.catalog.plans.map(plan => plan.name)
   (plan_name, _) = name.cut('/')
-  if names.any(each => each == plan_name) {
+  message: Text = if names.any(each => each == plan_name) {
     "plan `{plan_name}` has no variant called `{name}`"
   } else {
     "there's no plan called `{name}`, only {names.join(", ")}"
   }
+
+  Failure { exit_code: bad_request, message }
 }
 
 fn search_report(setup: Garden, asked: Search, wants_picture: Bool) -> Report {
   candidates = if asked.plan is some(name) {
-    _ = find_plan(setup, name)  // This refuses a name that has no variant.
     setup.catalog.candidates_called(name)
   } else {
     setup.catalog.all_candidates()
@@ -109,7 +110,9 @@ fn search_report(setup: Garden, asked: Search, wants_picture: Bool) -> Report {
 
   limits = Limits { shoots_beyond: asked.max_beyond, cuts: asked.max_cuts }
   terms = Terms { runs: asked.runs, goal: asked.goal, limits, top: asked.top }
-  report.leaders(setup, search.run(setup, candidates, terms), terms, wants_picture)
+  found = search.run(setup, candidates, terms)
+  if asked.plan is some(name) and found.tried == 0 { fail no_such_plan(setup, name) }
+  report.leaders(setup, found, terms, wants_picture)
 }
 
 fn make_report(options: Options) -> Report {

@@ -444,9 +444,10 @@ test "a variant that's unknown or left out is refused" with scenarios {
       ("zero", "0"),
     )
 
-    expect run_on(text, "grow g --plan {plan}/{numbers}")
+    command = each("grow", "search")
+    expect run_on(text, "{command} g --plan {plan}/{numbers}")
       == refusal(2, "plan `{plan}` has no variant called `{plan}/{numbers}`")
-    expect run_command("grow g --plan thrice/1")
+    expect run_command("{command} g --plan thrice/1")
       == refusal(2, "there's no plan called `thrice/1`, only unpruned, once, twice, zero")
   })
 }
@@ -884,7 +885,7 @@ test "a damaged file is refused or grown, and never crashes" (position: u16, new
   index = Int(position) % input.size
   if new_byte is some(byte) { input[index] = byte } else { input.truncate(index) }
   setup = garden.parse(input.utf8_lossy()) catch _ { return }
-  for plan in setup.plans {
+  for plan in setup.catalog.first_variants() {
     _ = report.diary(Garden { ..setup, weeks: 6 }, plan, false) catch _ { continue }
   }
 }

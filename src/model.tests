@@ -87,7 +87,7 @@ test "each week's plant and counts match the model's, whatever is cut" (snips: L
 
   setup = garden.parse(rules + steps.join("\n"))
   var model: List<Node> = [Node { kind: :tip }]
-  _ = season.run(setup, setup.plans[1], 1, week => {
+  _ = season.run(setup, setup.catalog.first_variants()[1], 1, week => {
     var cuts = 0
     if week.number > 0 { model = grown(model, none) }
     for snip in snips {

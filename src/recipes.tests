@@ -234,5 +234,5 @@ test "every recipe is a garden file" (seed: u64) {
   recipe = Recipe(seed)
   setup = garden.parse(recipe.written(3))
   expect setup.rules.rules.map(rule => rule.kind) == recipe.rules.map(rule => rule.kind)
-  expect setup.plans[1].steps.size == recipe.steps.size
+  expect setup.catalog.first_variants()[1].steps.size == recipe.steps.size
 }

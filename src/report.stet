@@ -43,7 +43,7 @@ fn week_panel(week: season.Week) -> Panel { Panel { title: "week {week.number}",
 // the garden's, and drawn as it grew from the first.
 pub fn comparison(setup: Garden, runs: Runs, wants_picture: Bool) -> Report uses nothing {
   var panels = List<Panel>(), rows = List<List<Text>>()
-  for plan in setup.plans {
+  for plan in setup.catalog.first_variants() {
     outcomes = trial.run(setup, plan, runs, vine => panels.push(Panel { title: plan.name, vine }))
     rows.push(row(plan.name, summaries(outcomes)))
   }

@@ -25,8 +25,8 @@ fn last_rows(made: Report, count: Int) -> List<Text> {
 
 test "a comparison draws the first seed's plants, however many runs there are" {
   (setup, runs) = (pea(5), each(1, 2, 4))
-  panels =
-    setup.plans.map(plan => Panel { title: plan.name, vine: weeks_of(setup, plan, 5)[19].vine })
+  panels = setup.catalog.first_variants()
+    .map(plan => Panel { title: plan.name, vine: weeks_of(setup, plan, 5)[19].vine })
   made = comparison(setup, runs, true)
   expect made.printout.starts_with("Week 19, seed 5\n\n{sketch.draw(setup.trellis, panels)}")
   expect made.svg == picture.draw("Week 19, seed 5", setup.trellis, panels)
@@ -34,7 +34,7 @@ test "a comparison draws the first seed's plants, however many runs there are" {
 
 test "a comparison counts each plan's last week, and all of its cuts" {
   setup = pea(each(0, 5, Int.max_value()))
-  expected = setup.plans.map(plan => {
+  expected = setup.catalog.first_variants().map(plan => {
     weeks = weeks_of(setup, plan, setup.seed)
     counted_row(plan.name, setup, weeks[19].vine, weeks.sum(week => week.cuts))
   })
@@ -71,9 +71,9 @@ test "a mean is the nearest tenth to the exact one, and the higher of two" (base
 
 test "a diary counts and draws each week after its cuts, and sketches the last" {
   setup = pea(5)
-  weeks = weeks_of(setup, setup.plans[3], 5)
+  weeks = weeks_of(setup, setup.catalog.first_variants()[3], 5)
   panels = weeks.map(week => Panel { title: "week {week.number}", vine: week.vine })
-  made = diary(setup, setup.plans[3], true)
+  made = diary(setup, setup.catalog.first_variants()[3], true)
   title = "Plan pinch-and-trim, seed 5"
   expect made.printout.starts_with("{title}\n\n{sketch.draw(setup.trellis, panels[19..])}")
   expect made.svg == picture.draw(title, setup.trellis, panels)

@@ -7,7 +7,14 @@ import ./season
 // What the last plan leaves at the end of the season.
 fn outcome(text: Str) -> Text {
   setup = garden.parse("trellis 90 by 120\n{text}")
-  spelling(season.run(setup, setup.plans[setup.plans.size - 1], 1, _ => {}).vine.symbols)
+  spelling(
+    season.run(
+      setup,
+      setup.catalog.first_variants()[setup.catalog.plans.size - 1],
+      1,
+      _ => {},
+    ).vine.symbols
+  )
 }
 
 const espalier = """

@@ -38,7 +38,7 @@ fn by_hand(steps: Str) -> Garden { garden.parse("{rules} plan p {steps}") }
 // One season's tips, flowers, shoots beyond, cover, cuts and bloom.
 fn figures(steps: Str, seed: Int) -> List<Int> {
   setup = Garden { ..by_hand(steps), seed }
-  printout = report.diary(setup, setup.plans[1], false).printout
+  printout = report.diary(setup, setup.catalog.first_variants()[1], false).printout
   weeks = printout.lines().last_items(6).map(line => line.words().filter_map(word => word.to_int()))
   weeks[5][1..5] + [weeks.sum(week => week[5]), weeks.sum(week => week[2])]
 }
@@ -122,7 +122,10 @@ test "a search lists and draws what the model does" (
   expect lines[4..] == listed.map(entry => entry.row(listed[0], goal_column))
   panels = listed.map(entry => {
     alone = by_hand(entry.steps)
-    Panel { title: entry.name, vine: season.run(alone, alone.plans[1], u64(seed), _ => {}).vine }
+    Panel {
+      title: entry.name,
+      vine: season.run(alone, alone.catalog.first_variants()[1], u64(seed), _ => {}).vine,
+    }
   })
 
   expect made.svg == picture.draw("Week 5, seed {seed}", setup.trellis, panels)

@@ -5,7 +5,12 @@ import ./samples { spelling }
 fn weeks_of(text: Str, seed: u64 = 1) -> List<Week> {
   setup = garden.parse("trellis 60 by 60\n{text}")
   var weeks = List<Week>()
-  _ = run(setup, setup.plans[setup.plans.size - 1], seed, week => weeks.push(week))
+  _ = run(
+    setup,
+    setup.catalog.first_variants()[setup.catalog.plans.size - 1],
+    seed,
+    week => weeks.push(week),
+  )
   weeks
 }
 
@@ -71,11 +76,14 @@ test "a season that stops says where and when" {
 test "a season stops in just the first week that grows too many parts" (seed: u64, limit: u8) {
   setup = garden.parse("trellis 60 by 60 {twins}")
   var sizes = List<Int>()
-  _ = run(setup, setup.plans[0], seed, week => sizes.push(parts(week).size))
+  _ = run(setup, setup.catalog.first_variants()[0], seed, week => sizes.push(parts(week).size))
 
   limited = Garden { ..setup, max_parts: Int(limit) + 1 }
   var stopped_in: Int? = none
-  _ = run(limited, setup.plans[0], seed, _ => {}) catch stop { stopped_in = stop.week }
+  _ = run(limited, setup.catalog.first_variants()[0], seed, _ => {}) catch stop {
+    stopped_in = stop.week
+  }
+
   expect stopped_in == sizes.find_where(size => size > limited.max_parts)
 }
 
@@ -101,14 +109,19 @@ test "however its brackets nest, a season stops just when it passes a limit" (se
 
   // For each week, the least --max-parts that allows its parts, and its side branches.
   var needs = List<(Int, Int)>()
-  _ = run(setup, setup.plans[0], seed, week => {
+  _ = run(setup, setup.catalog.first_variants()[0], seed, week => {
     needs.push((parts(week).size, spelling(week.vine.symbols).count("[").ceil_div(2)))
   })
 
   limits = needs.flat_map(((a, b)) => [a - 1, a, b - 1, b]).filter(limit => limit >= 1)
   for limit in limits {
     too_large = needs.find_where(((a, b)) => max(a, b) > limit)
-    _ = run(Garden { ..setup, max_parts: limit }, setup.plans[0], seed, _ => {}) catch stop {
+    _ = run(
+      Garden { ..setup, max_parts: limit },
+      setup.catalog.first_variants()[0],
+      seed,
+      _ => {},
+    ) catch stop {
       expect stop.week == too_large
       (for_parts, for_branches) = needs[stop.week]
       expect limit < if stop.reason.contains("side branches") { for_branches } else { for_parts }

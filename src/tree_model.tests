@@ -419,7 +419,7 @@ test "each week's plant and counts match the model's, in any garden" (seed: u64)
   recipe = Recipe(seed)
   expected = season_of(recipe)
   setup = garden.parse(recipe.written(expected.size - 1))
-  last = season.run(setup, setup.plans[1], seed, week => {
+  last = season.run(setup, setup.catalog.first_variants()[1], seed, week => {
     counted = counts.of(week.vine, setup.trellis)
     expect Outcome { symbols: shown(week.vine), counts: counted, cuts: week.cuts }
       == expected[week.number]

@@ -6,7 +6,7 @@ test "bloom adds up each week's flowers, from week 0 and after the week's cuts" 
     plan picked week 2: cut Flower
     """)
 
-  totals = setup.plans.flat_map(plan => run(setup, plan, 1, _ => {}))
+  totals = setup.catalog.first_variants().flat_map(plan => run(setup, plan, 1, _ => {}))
   expect totals.map(each => (each.bloom, each.cuts)) == [(1 + 2 + 3 + 4, 0), (1 + 2 + 0 + 1, 3)]
 }
 
@@ -14,9 +14,12 @@ test "each seed has its own outcome, and only the first one's plant is shown" {
   setup =
     garden.parse("trellis 9 by 9 weeks 9 seed 5 start Tip rule Tip chance 50% -> [Flower] self")
   var shown = List<Text>()
-  outcomes = run(setup, setup.plans[0], 3, vine => shown.push(spelling(vine.symbols)))
-  expect outcomes
-    == [5, 6, 7].flat_map(seed => run(Garden { ..setup, seed }, setup.plans[0], 1, _ => {}))
+  outcomes =
+    run(setup, setup.catalog.first_variants()[0], 3, vine => shown.push(spelling(vine.symbols)))
+  expect outcomes == [5, 6, 7].flat_map(
+    seed => run(Garden { ..setup, seed }, setup.catalog.first_variants()[0], 1, _ => {})
+  )
   expect outcomes[0] != outcomes[1]
-  expect shown == [spelling(season.run(setup, setup.plans[0], 5, _ => {}).vine.symbols)]
+  expect shown
+    == [spelling(season.run(setup, setup.catalog.first_variants()[0], 5, _ => {}).vine.symbols)]
 }
