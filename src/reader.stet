@@ -45,12 +45,16 @@ pub fn Reader.next_word(self) -> Text {
   ahead.eat_word(word_bytes)
 }
 
+pub fn Reader.error_at(self, at: Size, message: Str) -> scan.ParseError {
+  @input.error_at(at, message)
+}
+
 pub fn Reader.expected(edit self, what: Str) -> scan.ParseError {
   start = @here()
   word = @next_word()
   next = @input.peek() else return @input.error("expected {what}, but the file ends")
   found: Text = if word.is_empty() { "{next}" } else { word }
-  @input.error_at(start, "expected {what}, but found `{found}`")
+  @error_at(start, "expected {what}, but found `{found}`")
 }
 
 pub fn Reader.eat(edit self, token: Str) -> Bool {
@@ -82,7 +86,7 @@ pub fn Reader.centimeters(edit self) -> F64 {
   start = @here()
   number = @plain_decimal()
   if @input.eat("%") {
-    fail @input.error_at(start, "this has to be in centimeters, and not a percentage")
+    fail @error_at(start, "this has to be in centimeters, and not a percentage")
   }
 
   number
@@ -102,24 +106,20 @@ fn Reader.plain_decimal(edit self) -> F64 {
   start = @here()
   digits = @digits(0)
   if digits.is_empty() { fail @expected("a number") }
-  if digits == "." or digits.count(".") > 1 {
-    fail @input.error_at(start, "`{digits}` isn't a number")
-  }
+  if digits == "." or digits.count(".") > 1 { fail @error_at(start, "`{digits}` isn't a number") }
 
-  digits.to_float() else fail @input.error_at(start, "this number is too large")
+  digits.to_float() else fail @error_at(start, "this number is too large")
 }
 
 pub fn Reader.whole_number(edit self, least: Int) -> Int {
   start = @here()
   digits = @digits(least)
   if digits.is_empty() { fail @expected("a whole number") }
-  if digits.has('.') {
-    fail @input.error_at(start, "`{digits}` isn't a whole number")
-  }
+  if digits.has('.') { fail @error_at(start, "`{digits}` isn't a whole number") }
 
-  number = digits.to_int() else fail @input.error_at(start, "this number is too large")
+  number = digits.to_int() else fail @error_at(start, "this number is too large")
   if number < least {
-    fail @input.error_at(start, "this number has to be at least {least}")
+    fail @error_at(start, "this number has to be at least {least}")
   }
 
   number
@@ -166,14 +166,14 @@ data Formula { start: Size, body: Body }
 type Body = number(Number) | condition(Condition)
 
 fn Reader.as_number(self, take found: Formula) -> Number {
-  :number(number) = take found.body
-    else fail @input.error_at(found.start, "expected a number, but this is a condition")
+  :number(number) =
+    take found.body else fail @error_at(found.start, "expected a number, but this is a condition")
   number
 }
 
 fn Reader.as_condition(self, take found: Formula) -> Condition {
-  :condition(condition) = take found.body
-    else fail @input.error_at(found.start, "expected a condition, but this is a number")
+  :condition(condition) =
+    take found.body else fail @error_at(found.start, "expected a condition, but this is a number")
   condition
 }
 

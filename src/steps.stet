@@ -5,7 +5,9 @@ import ./reader { Reader, word_bytes }
 
 // Reads what follows the word `week`.
 pub fn read_step(edit reader: Reader, line: Int) -> Step {
-  Step { line, schedule: read_schedule(edit reader), action: read_action(edit reader) }
+  step = Step { line, schedule: read_schedule(edit reader), action: read_action(edit reader) }
+  refuse_misplaced_back(edit reader)
+  step
 }
 
 // Reads `3:`, `3 to 9:`, `3 onward:` or `3 to 9 every 2:`.
@@ -59,4 +61,13 @@ fn read_selection(edit reader: Reader, is_pinch: Bool) -> Selection {
   if is_pinch and reader.eat("back") { selection.back = reader.centimeters() }
   if reader.eat("where") { selection.condition = reader.condition() }
   selection
+}
+
+// `read_selection` has taken any `back` that's in its place. Without this, one that's left at the
+// end of a step would be reported as an unknown statement.
+fn refuse_misplaced_back(edit reader: Reader) {
+  if reader.next_word() == "back" {
+    at = reader.here()
+    fail reader.error_at(at, "only a pinch can have a `back`, which comes before any `where`")
+  }
 }
