@@ -35,7 +35,7 @@ pub type Number =
   | value(Route, slot: Int)
   | chain(Number, List<(Operator, Number)>)  // worked out from left to right
   | call(Function, Number, Number)
-  | random(roll: Int, Number, Number)  // `roll` is its number, as in luck.stet
+  | random(roll: Int, Number, Number)  // `roll` is its number, for luck.stet or rolls.stet
   | choice(Condition, Number, Number)
 
 pub type Condition =

@@ -1,6 +1,8 @@
-// What a part leaves to chance as it grows. Each `chance` and `random` in the file has a number,
-// and what it rolls depends only on that, the part and the week. Nothing is used up, so no roll can
-// shift another, and two plans differ only by their cuts.
+// What a part leaves to chance as it grows. Each `chance` and `random` in the rules, the signals
+// and the start has a number, and what it rolls depends only on that, the part and the week. None
+// of these is used up, so none can shift another, and two plans differ only by their cuts.
+//
+// A `random` in a plan's step is different, and does use up a roll. rolls.stet has those.
 import random
 
 // One part's luck in one week.

@@ -1,11 +1,10 @@
 // Pruning plans: when to cut, and where.
-import random { Rng }
 import ./choosing
 import ./cutting { Cut, Pruned }
 import ./formula { Condition, Fault, Scene }
 import ./plant { Kind }
 import ./ranking { Count, Rank, is_ascending }
-import ./rolls
+import ./rolls { Dice }
 import ./shortening { site }
 import ./survey { Place, Survey }
 import ./trellis { hair }
@@ -29,11 +28,6 @@ pub data Selection {
 pub fn Schedule.includes(self, week: Int) -> Bool {
   @first <= week <= @last and (week - @first) % @interval == 0
 }
-
-// The dice for one week's cuts. Each part has its own, which move on only when a roll decides
-// something about that part. If they went by a step's place in the plan, one more step would change
-// every shoot's luck. So a step takes a part's rolls in turn, whatever its `random`s' numbers are.
-pub data Dice { rolled: Map<u64, Rng> = Map() }  // by the part's luck
 
 pub fn Step.carry_out(self, scene: Scene, edit dice: Dice) -> Pruned uses nothing {
   cutting.prune(scene.survey, @cuts(scene, edit dice))
@@ -93,7 +87,7 @@ fn Selection.fitting(self, scene: Scene, edit dice: Dice) -> List<Int> {
 
     :part(part) = symbol else continue
     if part.kind != @kind { continue }
-    if @condition is some(condition) and not dice.test(condition, scene, at) { continue }
+    if @condition is some(condition) and not dice.decide(condition, scene, at) { continue }
     found.push(at)
   }
 
@@ -132,31 +126,6 @@ fn Selection.cuts(self, vine: Survey, fitting: [Int]) -> List<Cut?> {
   }
 
   cuts
-}
-
-// Whether the condition holds for the part at `at`.
-fn Dice.test(edit self, condition: Condition, scene: Scene, at: Int) -> Bool {
-  luck = scene.survey.part(at).luck
-  var own = @rolled.get(luck) else first_dice(luck, scene.week)
-  var spare = copy own, needed: Set<Int>? = none
-
-  // A roll is used up only if it can matter. Otherwise a test that's about other shoots would
-  // change this one's luck, just by having its `random` first. A `random` that can't matter is
-  // still read, from a copy of the dice, since it decides whether a mistake after it is reached.
-  holds = condition.holds(scene, at, roll => {
-    if needed is none { needed = rolls.needed(condition, scene, at) }
-    unused = spare.float()
-    if needed?.has(roll) == true { own.float() } else { unused }
-  })
-
-  if needed?.is_empty() == false { @rolled[luck] = own }
-  holds
-}
-
-// These are apart from the dice that the part grows by.
-fn first_dice(luck: u64, week: Int) -> Rng {
-  var source = random.stream(~luck, week)
-  random.new(source.next())
 }
 
 // Cuts each stem at the fraction of its length that `exit` gives.

@@ -1,7 +1,5 @@
 // Checks which rolls a step's `where` takes, for generated ones that nest in every way. Each is
 // tried on a lone tip, whose order and length are 0.
-import random { Rng }
-import ./pruning { Dice }
 import ./reader { Reader }
 import ./samples { spelled }
 import ./steps

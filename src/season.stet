@@ -3,7 +3,8 @@ import ./formula { Fault, Problem, Scene }
 import ./garden { Garden }
 import ./luck { Luck }
 import ./plant { Part, Plant }
-import ./pruning { Dice, Plan }
+import ./pruning { Plan }
+import ./rolls { Dice }
 import ./size { Tally, TooMany }
 import ./survey { Survey, TooLong }
 
@@ -70,7 +71,7 @@ fn sow(setup: Garden, seed: u64) -> Week {
 fn Week.next(self, setup: Garden, plan: Plan) -> Week {
   number = @number + 1
   grown = setup.rules.grow(Scene { ..@scene(setup), week: number }, setup.max_parts)
-  var week = Week { number, vine: Survey(grown), cuts: 0 }, dice = Dice {}
+  var week = Week { number, vine: Survey(grown), cuts: 0 }, dice = Dice()
   for step in plan.steps {
     if not step.schedule.includes(number) { continue }
     pruned = step.carry_out(week.scene(setup), edit dice)
