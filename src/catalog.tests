@@ -1,7 +1,7 @@
 import random { Rng }
-import ./garden { Garden }
-import ./plant { Plant }
-import ./season
+import ./garden
+import ./gardening { grow, last_plan }
+import ./season { Week }
 
 // The steps are all on one line, so that their line numbers don't tell them apart.
 fn read(plan: Str) -> Catalog {
@@ -106,21 +106,14 @@ fn some_steps(edit dice: Rng) -> Text {
   text + "\nvalue late = 1"
 }
 
-// Each week's plant and cuts.
-fn story(setup: Garden, plan: Plan, seed: u64) -> List<(Plant, Int)> {
-  var weeks = List<(Plant, Int)>()
-  _ = season.run(setup, plan, seed, week => weeks.push((week.vine.symbols, week.cuts)))
-  weeks
-}
-
 test "a variant grows, or is left out, just as if it were written out by hand" (seed: u64) {
-  var dice = random.new(seed), expected = List<(Text, List<(Plant, Int)>)>()
+  var dice = random.new(seed), expected = List<(Text, List<Week>)>()
   template = some_steps(edit dice)
   for a in 0..=3 {
     for b in [0, 2, 4] {
       by_hand = template.replace("@a", "{a}").replace("@b", "{b}")
       alone = garden.parse("{lucky} plan p {by_hand}") catch _ { continue }
-      expected.push(("p/{a}/{b}", story(alone, alone.catalog.first_variants()[2], seed)))
+      expected.push(("p/{a}/{b}", grow(alone, last_plan(alone), seed)))
     }
   }
 
@@ -132,7 +125,7 @@ test "a variant grows, or is left out, just as if it were written out by hand" (
 
   found = setup.catalog.candidates_of(2).filter_map(each => setup.catalog.variant(each))
   expect not found.is_empty()
-  expect found.map(plan => (plan.name, story(setup, plan, seed))) == expected
+  expect found.map(plan => (plan.name, grow(setup, plan, seed))) == expected
 }
 
 test "generated open plans are mostly read" {

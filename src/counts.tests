@@ -1,8 +1,7 @@
 import random { Rng }
-import ./garden
+import ./gardening { final_vine, final_vines, weeks_of }
 import ./plant { Plant }
 import ./samples { spelled }
-import ./season
 
 fn counted(letters: Str) -> Counts {
   of(Survey(spelled(letters)), Trellis { width: 50.0, height: 20.0 })
@@ -24,17 +23,17 @@ test "a shoot that hangs back into the trellis still counts" {
   expect counted("SSS[[SS]]").shoots_beyond == 2
 }
 
+fn cover(vine: Survey) -> Int { of(vine, Trellis { width: 100.0, height: 100.0 }).cover }
+
 test "plans that are mirror images have the same cover" {
-  setup = garden.parse("""
+  vines = final_vines("""
     trellis 100 by 100 weeks 1
     start [Stem(length = 100, angle = 4)] [Stem(length = 100, angle = -4)] Stem(length = 100)
     plan keep-left week 1: cut Stem where angle > 0
     plan keep-right week 1: cut Stem where angle < 0
     """)
 
-  expect setup.catalog.first_variants()
-      .map(plan => of(season.run(setup, plan, 1, _ => {}).vine, setup.trellis).cover)
-    == [20, 15, 15]
+  expect vines.map(cover) == [20, 15, 15]
 }
 
 // Round lengths and angles put many stems on the grid's lines, or a rounding error off them.
@@ -67,8 +66,7 @@ test "any vine has the same counts as its mirror image" (seed: u64) {
 }
 
 fn cover_of(start: Str) -> Int {
-  setup = garden.parse("trellis 100 by 100 weeks 0 start {start}")
-  of(season.run(setup, setup.catalog.first_variants()[0], 1, _ => {}).vine, setup.trellis).cover
+  cover(final_vine("trellis 100 by 100 weeks 0 start {start}"))
 }
 
 fn stem(length: Int, angle: Int) -> Text { "Stem(length = {length}, angle = {angle})" }
@@ -98,7 +96,7 @@ test "a half that's left over is rounded up" {
 }
 
 test "cover grows by whole cells and by sides, week by week" {
-  setup = garden.parse("""
+  weeks = weeks_of("""
     trellis 100 by 100 weeks 4
     start {stem(30, 0)} Tip
     rule Tip when week = 1 -> [{stem(20, -90)}] self
@@ -107,12 +105,5 @@ test "cover grows by whole cells and by sides, week by week" {
     rule Tip when week = 4 -> {stem(70, 0)} self
     """)
 
-  var covers = List<Int>()
-  _ = season.run(
-    setup,
-    setup.catalog.first_variants()[0],
-    1,
-    week => covers.push(of(week.vine, setup.trellis).cover),
-  )
-  expect covers == [3, 5, 6, 11, 17]
+  expect weeks.map(week => cover(week.vine)) == [3, 5, 6, 11, 17]
 }

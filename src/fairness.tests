@@ -2,9 +2,9 @@
 // that grow from the root, so no signal passes between them. Whatever more is cut from the left
 // one, the right one has to grow just the same.
 import random { Rng }
-import ./garden
+import ./counts
+import ./gardening { final_vines, parts, weeks_of }
 import ./plant { Kind, Part }
-import ./season
 
 const twins = """
   trellis 50 by 40
@@ -79,20 +79,8 @@ fn Plans.add_step(edit self, edit dice: Rng) {
 
 // The right shoot's parts, in each week.
 fn right_shoot(text: Str, steps: Str, seed: u64) -> List<List<Part>> {
-  setup = garden.parse("{text}\nplan p {steps}")
-  var weeks = List<List<Part>>()
-  _ = season.run(
-    setup,
-    setup.catalog.first_variants()[setup.catalog.plans.size - 1],
-    seed,
-    week => {
-      weeks.push(week.vine.symbols.filter_map(symbol => {
-        if symbol is :part(part) and part.values[0] == 2.0 { some(part) } else { none }
-      }))
-    },
-  )
-
-  weeks
+  weeks_of("{text}\nplan p {steps}", seed)
+    .map(week => parts(week).filter(part => part.values[0] == 2.0))
 }
 
 test "more cuts on one shoot change nothing on another" (seed: u64) {
@@ -147,14 +135,6 @@ test "a part's luck in a cut is apart from its luck in growing" {
   expect 210 <= right_shoot(text, "week 1: {pinch_half}", 1)[1].size <= 290
 }
 
-fn flowers(text: Str, seed: u64) -> List<Int> {
-  setup = garden.parse(text)
-  setup.catalog.first_variants().map(plan => {
-    vine = season.run(setup, plan, seed, _ => {}).vine
-    vine.symbols.count(symbol => symbol is :part(Part { kind: :flower, .. }))
-  })
-}
-
 test "a pinch that makes a bud try one more chance doesn't change its flowers" {
   text = """
     trellis 60 by 60 weeks 10
@@ -165,7 +145,7 @@ test "a pinch that makes a bud try one more chance doesn't change its flowers" {
     """
 
   for seed in 1..=100 {
-    counted = flowers(text, u64(seed))
+    counted = final_vines(text, u64(seed)).map(vine => counts.count_kind(vine.symbols, :flower))
     expect counted[1] == counted[0]
   }
 }

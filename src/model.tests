@@ -2,8 +2,8 @@
 // program. The model is a tree, with these rules built in.
 import ./counts
 import ./garden
+import ./gardening { grow, last_plan }
 import ./plant { Kind }
-import ./season
 
 const rules = """
   trellis 40 by 35
@@ -87,7 +87,7 @@ test "each week's plant and counts match the model's, whatever is cut" (snips: L
 
   setup = garden.parse(rules + steps.join("\n"))
   var model: List<Node> = [Node { kind: :tip }]
-  _ = season.run(setup, setup.catalog.first_variants()[1], 1, week => {
+  for week in grow(setup, last_plan(setup)) {
     var cuts = 0
     if week.number > 0 { model = grown(model, none) }
     for snip in snips {
@@ -105,5 +105,5 @@ test "each week's plant and counts match the model's, whatever is cut" (snips: L
     expect actual.join("") == expected
     expect (counted.tips, counted.flowers) == (expected.count("tip"), expected.count("flower"))
     expect (counted.shoots_beyond, week.cuts) == (shoots_beyond(model, 0), cuts)
-  })
+  }
 }

@@ -1,17 +1,11 @@
 // Checks that each drawing and each row is of the plan, the week and the seed that it's labeled
 // with.
-import ./season { Week }
+import ./gardening { grow, last_plan }
 import ./survey { Survey }
 
 const example: [u8] = embed "../examples/shankhapushpa.vine"
 
 fn pea(seed: Int) -> Garden { Garden { ..garden.parse(example.utf8_lossy()), seed } }
-
-fn weeks_of(setup: Garden, plan: Plan, seed: Int) -> List<Week> {
-  var weeks = List<Week>()
-  _ = season.run(setup, plan, u64(seed), week => weeks.push(week))
-  weeks
-}
 
 fn counted_row(label: Str, setup: Garden, vine: Survey, cuts: Int) -> Text {
   counted = counts.of(vine, setup.trellis)
@@ -26,7 +20,7 @@ fn last_rows(made: Report, count: Int) -> List<Text> {
 test "a comparison draws the first seed's plants, however many runs there are" {
   (setup, runs) = (pea(5), each(1, 2, 4))
   panels = setup.catalog.first_variants()
-    .map(plan => Panel { title: plan.name, vine: weeks_of(setup, plan, 5)[19].vine })
+    .map(plan => Panel { title: plan.name, vine: grow(setup, plan, 5)[19].vine })
   made = comparison(setup, runs, true)
   expect made.printout.starts_with("Week 19, seed 5\n\n{sketch.draw(setup.trellis, panels)}")
   expect made.svg == picture.draw("Week 19, seed 5", setup.trellis, panels)
@@ -35,7 +29,7 @@ test "a comparison draws the first seed's plants, however many runs there are" {
 test "a comparison counts each plan's last week, and all of its cuts" {
   setup = pea(each(0, 5, Int.max_value()))
   expected = setup.catalog.first_variants().map(plan => {
-    weeks = weeks_of(setup, plan, setup.seed)
+    weeks = grow(setup, plan, u64(setup.seed))
     counted_row(plan.name, setup, weeks[19].vine, weeks.sum(week => week.cuts))
   })
 
@@ -71,9 +65,9 @@ test "a mean is the nearest tenth to the exact one, and the higher of two" (base
 
 test "a diary counts and draws each week after its cuts, and sketches the last" {
   setup = pea(5)
-  weeks = weeks_of(setup, setup.catalog.first_variants()[3], 5)
+  weeks = grow(setup, last_plan(setup), 5)
   panels = weeks.map(week => Panel { title: "week {week.number}", vine: week.vine })
-  made = diary(setup, setup.catalog.first_variants()[3], true)
+  made = diary(setup, last_plan(setup), true)
   title = "Plan pinch-and-trim, seed 5"
   expect made.printout.starts_with("{title}\n\n{sketch.draw(setup.trellis, panels[19..])}")
   expect made.svg == picture.draw(title, setup.trellis, panels)

@@ -1,21 +1,10 @@
 // Checks that rounding decides nothing: a garden grows as it would if it were worked out on paper.
 import random { Rng }
-import ./garden
+import ./gardening { final_vine }
 import ./samples { spelling }
-import ./season
 
 // What the last plan leaves at the end of the season.
-fn outcome(text: Str) -> Text {
-  setup = garden.parse("trellis 90 by 120\n{text}")
-  spelling(
-    season.run(
-      setup,
-      setup.catalog.first_variants()[setup.catalog.plans.size - 1],
-      1,
-      _ => {},
-    ).vine.symbols
-  )
-}
+fn outcome(text: Str) -> Text { spelling(final_vine("trellis 90 by 120\n{text}").symbols) }
 
 const espalier = """
   weeks 1

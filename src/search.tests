@@ -1,9 +1,9 @@
 // Checks whole searches against a model, which writes each variant out by hand and reads its
 // figures from the table that `grow` prints.
 import ./garden
+import ./gardening { final_vine, last_plan }
 import ./picture
 import ./report
-import ./season
 import ./view { Panel }
 
 const rules = """
@@ -33,12 +33,12 @@ const written_out: List<(Text, Text)> = [
   ("idle", "week 9: pinch"),
 ]
 
-fn by_hand(steps: Str) -> Garden { garden.parse("{rules} plan p {steps}") }
+fn by_hand(steps: Str) -> Text { "{rules} plan p {steps}" }
 
 // One season's tips, flowers, shoots beyond, cover, cuts and bloom.
 fn figures(steps: Str, seed: Int) -> List<Int> {
-  setup = Garden { ..by_hand(steps), seed }
-  printout = report.diary(setup, setup.catalog.first_variants()[1], false).printout
+  setup = Garden { ..garden.parse(by_hand(steps)), seed }
+  printout = report.diary(setup, last_plan(setup), false).printout
   weeks = printout.lines().last_items(6).map(line => line.words().filter_map(word => word.to_int()))
   weeks[5][1..5] + [weeks.sum(week => week[5]), weeks.sum(week => week[2])]
 }
@@ -121,11 +121,7 @@ test "a search lists and draws what the model does" (
 
   expect lines[4..] == listed.map(entry => entry.row(listed[0], goal_column))
   panels = listed.map(entry => {
-    alone = by_hand(entry.steps)
-    Panel {
-      title: entry.name,
-      vine: season.run(alone, alone.catalog.first_variants()[1], u64(seed), _ => {}).vine,
-    }
+    Panel { title: entry.name, vine: final_vine(by_hand(entry.steps), u64(seed)) }
   })
 
   expect made.svg == picture.draw("Week 5, seed {seed}", setup.trellis, panels)

@@ -1,25 +1,11 @@
 import random { Rng }
+import ./gardening { grow, last_plan, parts, weeks_of }
 import ./samples { spelling }
 
-// Grows the file's last plan.
-fn weeks_of(text: Str, seed: u64 = 1) -> List<Week> {
-  setup = garden.parse("trellis 60 by 60\n{text}")
-  var weeks = List<Week>()
-  _ = run(
-    setup,
-    setup.catalog.first_variants()[setup.catalog.plans.size - 1],
-    seed,
-    week => weeks.push(week),
-  )
-  weeks
-}
+const square = "trellis 60 by 60"
 
 fn story(text: Str) -> Text {
-  weeks_of(text).map(week => spelling(week.vine.symbols)).join(" ")
-}
-
-fn parts(week: Week) -> List<Part> {
-  week.vine.symbols.filter_map(symbol => if symbol is :part(part) { some(part) } else { none })
+  weeks_of("{square}\n{text}").map(week => spelling(week.vine.symbols)).join(" ")
 }
 
 test "Lindenmayer's algae" {
@@ -41,7 +27,7 @@ test "a tip holds back the buds below it, and after a pinch they wake from the t
 
 test "signals and settings read last week's numbers, and new parts inherit this week's" {
   weeks = weeks_of("""
-    weeks 1 signal a = b signal b = a value c = 0 value d = 0
+    {square} weeks 1 signal a = b signal b = a value c = 0 value d = 0
     start Tip(a = 1, b = 2, c = 3, angle = 40)
     rule Tip -> Leaf(c = a, d = c)
     """)
@@ -74,16 +60,10 @@ test "a season that stops says where and when" {
 }
 
 test "a season stops in just the first week that grows too many parts" (seed: u64, limit: u8) {
-  setup = garden.parse("trellis 60 by 60 {twins}")
-  var sizes = List<Int>()
-  _ = run(setup, setup.catalog.first_variants()[0], seed, week => sizes.push(parts(week).size))
-
-  limited = Garden { ..setup, max_parts: Int(limit) + 1 }
+  sizes = weeks_of(twins, seed).map(week => parts(week).size)
+  limited = Garden { ..garden.parse(twins), max_parts: Int(limit) + 1 }
   var stopped_in: Int? = none
-  _ = run(limited, setup.catalog.first_variants()[0], seed, _ => {}) catch stop {
-    stopped_in = stop.week
-  }
-
+  _ = grow(limited, last_plan(limited), seed) catch stop { stopped_in = stop.week }
   expect stopped_in == sizes.find_where(size => size > limited.max_parts)
 }
 
@@ -100,7 +80,7 @@ fn nest(edit dice: Rng) -> Text {
 test "however its brackets nest, a season stops just when it passes a limit" (seed: u64) {
   var dice = random.new(seed)
   setup = garden.parse("""
-    trellis 60 by 60 weeks 3
+    {square} weeks 3
     start {nest(edit dice)}
     rule Tip -> {nest(edit dice)}
     rule Bud chance 50% -> {nest(edit dice)}
@@ -108,20 +88,13 @@ test "however its brackets nest, a season stops just when it passes a limit" (se
     """)
 
   // For each week, the least --max-parts that allows its parts, and its side branches.
-  var needs = List<(Int, Int)>()
-  _ = run(setup, setup.catalog.first_variants()[0], seed, week => {
-    needs.push((parts(week).size, spelling(week.vine.symbols).count("[").ceil_div(2)))
-  })
+  needs = grow(setup, last_plan(setup), seed)
+    .map(week => (parts(week).size, spelling(week.vine.symbols).count("[").ceil_div(2)))
 
   limits = needs.flat_map(((a, b)) => [a - 1, a, b - 1, b]).filter(limit => limit >= 1)
   for limit in limits {
     too_large = needs.find_where(((a, b)) => max(a, b) > limit)
-    _ = run(
-      Garden { ..setup, max_parts: limit },
-      setup.catalog.first_variants()[0],
-      seed,
-      _ => {},
-    ) catch stop {
+    _ = grow(Garden { ..setup, max_parts: limit }, last_plan(setup), seed) catch stop {
       expect stop.week == too_large
       (for_parts, for_branches) = needs[stop.week]
       expect limit < if stop.reason.contains("side branches") { for_branches } else { for_parts }
@@ -133,7 +106,7 @@ test "however its brackets nest, a season stops just when it passes a limit" (se
 }
 
 const twins = """
-  weeks 6
+  {square} weeks 6
   value twin = 0
   start [Tip(twin = 1, angle = -30)] [Tip(twin = 2, angle = 30)]
   rule Tip -> Stem(length = random(5, 15)) [Bud(angle = random(-180, 180))] self
@@ -149,7 +122,7 @@ test "the same seed grows the same plant, and another seed doesn't" (seed: u64) 
 
 test "a seed makes the random cuts that it always has" {
   weeks = weeks_of("""
-    weeks 4 start Tip rule Tip -> [Tip] [Tip] [Tip] self
+    {square} weeks 4 start Tip rule Tip -> [Tip] [Tip] [Tip] self
     plan p week 2 onward: pinch where random(0, 1) < 0.3
     """)
   expect weeks.map(week => week.cuts) == [0, 0, 3, 19, 33]
@@ -164,7 +137,7 @@ test "a cut on one shoot doesn't change the luck of another" (seed: u64) {
 }
 
 test "a trim leaves nothing outside, takes nothing it needn't, and moves nothing" (seed: u64) {
-  frame = garden.parse("trellis 60 by 60 {twins}").trellis
+  frame = garden.parse(twins).trellis
   whole = weeks_of(twins, seed)[6].vine
   trimmed = weeks_of("{twins} plan p week 6: trim to trellis", seed)[6].vine
   expect not trimmed.places.any(place => place.is_beyond(frame))
@@ -189,7 +162,7 @@ test "a trim leaves nothing outside, takes nothing it needn't, and moves nothing
 }
 
 const three_arms = """
-  weeks 1
+  {square} weeks 1
   start Stem(length = 12) [Stem(length = 8, angle = 70) Stem(length = 8, angle = 70) Tip]
     Stem(length = 20) [Stem(length = 8, angle = -70) Stem(length = 8, angle = -70) Tip]
     Stem(length = 20) [Stem(length = 8, angle = 70) Stem(length = 8, angle = 70) Tip]

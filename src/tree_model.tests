@@ -2,9 +2,9 @@
 // NOTES.md, and shares no code with the program. The model's plant is a tree.
 import ./counts { Counts }
 import ./garden
+import ./gardening { grow, last_plan }
 import ./plant { Kind }
 import ./recipes { Action, Check, Piece, Rank, Recipe, Settings, Step, Sum, Whose }
-import ./season
 import ./survey { Survey }
 
 const hair = 0.000001
@@ -419,13 +419,14 @@ test "each week's plant and counts match the model's, in any garden" (seed: u64)
   recipe = Recipe(seed)
   expected = season_of(recipe)
   setup = garden.parse(recipe.written(expected.size - 1))
-  last = season.run(setup, setup.catalog.first_variants()[1], seed, week => {
+  weeks = grow(setup, last_plan(setup), seed)
+  for week in weeks {
     counted = counts.of(week.vine, setup.trellis)
     expect Outcome { symbols: shown(week.vine), counts: counted, cuts: week.cuts }
       == expected[week.number]
-  })
+  }
 
-  expect last.number == expected.size - 1
+  expect weeks.size == expected.size
 }
 
 test "generated gardens mostly grow large, are cut, and reach beyond the trellis" {

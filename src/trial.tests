@@ -1,3 +1,4 @@
+import ./gardening { final_vine, last_plan }
 import ./samples { spelling }
 
 test "bloom adds up each week's flowers, from week 0 and after the week's cuts" {
@@ -11,15 +12,12 @@ test "bloom adds up each week's flowers, from week 0 and after the week's cuts" 
 }
 
 test "each seed has its own outcome, and only the first one's plant is shown" {
-  setup =
-    garden.parse("trellis 9 by 9 weeks 9 seed 5 start Tip rule Tip chance 50% -> [Flower] self")
+  text = "trellis 9 by 9 weeks 9 seed 5 start Tip rule Tip chance 50% -> [Flower] self"
+  setup = garden.parse(text)
   var shown = List<Text>()
-  outcomes =
-    run(setup, setup.catalog.first_variants()[0], 3, vine => shown.push(spelling(vine.symbols)))
-  expect outcomes == [5, 6, 7].flat_map(
-    seed => run(Garden { ..setup, seed }, setup.catalog.first_variants()[0], 1, _ => {})
-  )
+  outcomes = run(setup, last_plan(setup), 3, vine => shown.push(spelling(vine.symbols)))
+  expect outcomes
+    == [5, 6, 7].flat_map(seed => run(Garden { ..setup, seed }, last_plan(setup), 1, _ => {}))
   expect outcomes[0] != outcomes[1]
-  expect shown
-    == [spelling(season.run(setup, setup.catalog.first_variants()[0], 5, _ => {}).vine.symbols)]
+  expect shown == [spelling(final_vine(text, 5).symbols)]
 }
