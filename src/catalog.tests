@@ -1,6 +1,7 @@
 import random { Rng }
 import ./garden
 import ./gardening { grow, last_plan }
+import ./samples { pick }
 import ./season { Week }
 
 // The steps are all on one line, so that their line numbers don't tell them apart.
@@ -93,10 +94,10 @@ const actions: List<Text> = [
 fn some_steps(edit dice: Rng) -> Text {
   var text = ""
   for _ in 0..dice.between(1, 3) {
-    step = "\nweek {times[dice.below(times.size)]}: {actions[dice.below(actions.size)]}"
+    step = "\nweek {pick(times, edit dice)}: {pick(actions, edit dice)}"
     for letter in step.chars {
       if letter == '_' {
-        text.add(["@a", "@b", "@a", "@b", "2", "3"][dice.below(6)])
+        text.add(pick(["@a", "@b", "@a", "@b", "2", "3"], edit dice))
       } else {
         text.push_char(letter)
       }

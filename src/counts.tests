@@ -1,7 +1,7 @@
 import random { Rng }
 import ./gardening { final_vine, final_vines, weeks_of }
 import ./plant { Plant }
-import ./samples { spelled }
+import ./samples { pick, spelled }
 
 fn counted(letters: Str) -> Counts {
   of(Survey(spelled(letters)), Trellis { width: 50.0, height: 20.0 })
@@ -40,8 +40,8 @@ test "plans that are mirror images have the same cover" {
 fn squared_off(take symbols: Plant, edit dice: Rng) -> Plant {
   for edit symbol in symbols {
     if edit symbol is :part(part) and part.kind is :stem and dice.chance(0.8) {
-      part.length = [3.0, 5.0, 10.0, 10.0, 20.0, 10.000001][dice.below(6)]
-      part.angle = [0.0, 0.0, 90.0, 90.0, 180.0, 270.0, 30.0, -60.0][dice.below(8)]
+      part.length = pick([3.0, 5.0, 10.0, 10.0, 20.0, 10.000001], edit dice)
+      part.angle = pick([0.0, 0.0, 90.0, 90.0, 180.0, 270.0, 30.0, -60.0], edit dice)
     }
   }
 

@@ -5,6 +5,7 @@ import random { Rng }
 import ./counts
 import ./gardening { final_vines, parts, weeks_of }
 import ./plant { Kind, Part }
+import ./samples { pick }
 
 const twins = """
   trellis 50 by 40
@@ -36,8 +37,6 @@ const conditions: List<Text> = ["order > 1", "random(0, 1) < 0.2", "random(0, 9)
 // Two plans that cut the right shoot alike.
 data Plans { gentle: Text = "", harsh: Text = "" }
 
-fn pick(choices: [Text], edit dice: Rng) -> Text { choices[dice.below(choices.size)] }
-
 // The ways to say that a part is on one shoot, and meets the condition.
 fn on_shoot(twin: Int, condition: Str, edit dice: Rng) -> Text {
   ways: List<Text> = [
@@ -54,7 +53,7 @@ fn on_shoot(twin: Int, condition: Str, edit dice: Rng) -> Text {
 fn Plans.add_step(edit self, edit dice: Rng) {
   week = "\nweek {pick(schedules, edit dice)}:"
   rank = pick(ranks, edit dice)
-  kind = [Kind.tip, :tip, :bud, :bud, :stem, :leaf, :flower][dice.below(7)].title
+  kind = pick([Kind.tip, :tip, :bud, :bud, :stem, :leaf, :flower], edit dice).title
   condition = pick(conditions, edit dice)
   action: Text = if dice.chance(0.2) { "pinch {rank} back 9" } else { "cut {rank} {kind}" }
   (left, right) = (on_shoot(1, condition, edit dice), on_shoot(2, condition, edit dice))
@@ -175,7 +174,7 @@ fn with_idle_rolls(line: Str, edit dice: Rng) -> Text {
     if dice.chance(0.3) { text = text.replace(word, idle) }
   }
 
-  kind = Kind.all[dice.below(Kind.all.size)].title
+  kind = pick(Kind.all, edit dice).title
   if dice.chance(0.3) {
     text.add("\nrule {kind} when alarm > 0 chance 0% -> nothing")
   }

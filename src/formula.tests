@@ -1,11 +1,9 @@
-import ./samples { spelled }
-
-const low = Trellis { width: 100.0, height: 15.0 }
+import ./samples { scene_of, spelled }
 
 // These look from the bud of S[SB][L]ST.
 fn value_of(number: Number) -> F64 {
   vine = Survey(spelled("S[SB][L]ST"))
-  number.evaluate(Scene { survey: vine, trellis: low, week: 7 }, 3, _ => 0.5)
+  number.evaluate(scene_of(vine, width: 100.0, height: 15.0, week: 7), 3, _ => 0.5)
 }
 
 fn is_true(condition: Condition) -> Bool {

@@ -1,13 +1,9 @@
-import ./samples { spelled, spelling }
+import ./samples { scene_of, spelled, spelling }
 import ./survey { Survey }
-import ./trellis { Trellis }
 
 fn next_week(rules: List<Rule>, letters: Str) -> Plant {
   vine = Survey(spelled(letters))
-  Rules { rules }.grow(
-    Scene { survey: vine, trellis: Trellis { width: 9.0, height: 9.0 }, week: 1 },
-    10_000,
-  )
+  Rules { rules }.grow(scene_of(vine), 10_000)
 }
 
 const blooms = Rule { line: 4, kind: :bud, replacement: Replacement([:fresh(:flower, [])]) }

@@ -1,14 +1,12 @@
 import random
 import ./plant { Part, Plant, Symbol }
-import ./samples { spelled, spelling }
-import ./trellis { Trellis }
+import ./samples { scene_of, spelled, spelling }
 
 fn prune(take symbols: Plant, action: Action) -> Pruned {
   vine = Survey(symbols)
   step = Step { line: 1, schedule: Schedule { first: 1, last: 1 }, action }
-  scene = Scene { survey: vine, trellis: Trellis { width: 30.0, height: 20.0 }, week: 1 }
   var dice = Dice()
-  step.carry_out(scene, edit dice)
+  step.carry_out(scene_of(vine, width: 30.0, height: 20.0), edit dice)
 }
 
 fn outcome(letters: Str, action: Action) -> Text {

@@ -1,8 +1,6 @@
 import random
-import ./formula { Scene }
-import ./samples { spelled }
+import ./samples { scene_of, spelled }
 import ./survey { Survey }
-import ./trellis { Trellis }
 
 // What a formula comes to for the second stem of S[B]ST, in week 7.
 fn answer(text: Str) -> F64 {
@@ -14,8 +12,7 @@ fn answer(text: Str) -> F64 {
   if not reader.names.is_empty() { fail reader.input.error("there's no such value") }
 
   vine = Survey(spelled("S[B]ST"))
-  scene = Scene { survey: vine, trellis: Trellis { width: 10.0, height: 15.0 }, week: 7 }
-  number.evaluate(scene, 4, _ => dice.float())
+  number.evaluate(scene_of(vine, width: 10.0, height: 15.0, week: 7), 4, _ => dice.float())
 }
 
 fn holds(text: Str) -> Bool { answer("if {text} then 1 else 0") == 1.0 }

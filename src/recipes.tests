@@ -3,6 +3,7 @@
 import random { Rng }
 import ./garden
 import ./plant { Kind }
+import ./samples { pick }
 
 pub table Whose | prefix: Str {
   own           | ""
@@ -49,8 +50,6 @@ pub data Recipe {
   rules: List<Rule>,
   steps: List<Step>,
 }
-
-fn pick<T: Copy>(choices: [T], edit dice: Rng) -> T { choices[dice.below(choices.size)] }
 
 fn some_kind(edit dice: Rng) -> Kind {
   pick([Kind.tip, :tip, :stem, :stem, :stem, :bud, :bud, :leaf, :flower], edit dice)

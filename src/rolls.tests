@@ -1,10 +1,9 @@
 // Checks which rolls a step's `where` takes, for generated ones that nest in every way. Each is
 // tried on a lone tip, whose order and length are 0.
 import ./reader { Reader }
-import ./samples { spelled }
+import ./samples { scene_of, spelled }
 import ./steps
 import ./survey { Survey }
-import ./trellis { Trellis }
 
 type Test =
   | fixed(Bool)
@@ -61,9 +60,8 @@ fn outcome(test: Test, seed: u64) -> Outcome? {
   step = steps.read_step(edit reader, 1)
   vine = Survey(spelled("T"))
   luck = vine.part(0).luck
-  scene = Scene { survey: vine, trellis: Trellis { width: 9.0, height: 9.0 }, week: 1 }
   var dice = Dice { rolled: Map.of_pairs([(luck, random.new(seed))]) }
-  pruned = step.carry_out(scene, edit dice) catch _ { return none }
+  pruned = step.carry_out(scene_of(vine), edit dice) catch _ { return none }
   Outcome { is_cut: pruned.cuts == 1, next_roll: dice.rolled[luck].float() }
 }
 

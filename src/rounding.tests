@@ -1,7 +1,7 @@
 // Checks that rounding decides nothing: a garden grows as it would if it were worked out on paper.
 import random { Rng }
 import ./gardening { final_vine }
-import ./samples { spelling }
+import ./samples { pick, spelling }
 
 // What the last plan leaves at the end of the season.
 fn outcome(text: Str) -> Text { spelling(final_vine("trellis 90 by 120\n{text}").symbols) }
@@ -101,10 +101,10 @@ data Leg { millimeters: Int, angle: Int, halves: Int }
 
 fn some_legs(edit dice: Rng) -> List<Leg> {
   List.filled_by(dice.between(1, 8), _ => {
-    (angle, halves) = slopes[dice.below(slopes.size)]
+    (angle, halves) = pick(slopes, edit dice)
     turns = 360 * dice.between(-1, 1)
     Leg {
-      millimeters: [1, 7, 50, 100, 333][dice.below(5)],
+      millimeters: pick([1, 7, 50, 100, 333], edit dice),
       angle: turns + if dice.chance(0.5) { angle } else { -angle },
       halves,
     }

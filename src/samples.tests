@@ -1,6 +1,10 @@
-// Plants for tests, written with one letter for each part, as in "S[B]ST".
+// Small plants for tests, and scenes to put them in. A plant is spelled with one letter for each
+// part, as in "S[B]ST".
 import random { Rng }
+import ./formula { Scene }
 import ./plant { Kind, Part, Plant, Symbol }
+import ./survey { Survey }
+import ./trellis { Trellis }
 
 // Stems are 10 cm long. The main shoot points up, and each side branch turns 90 degrees clockwise.
 pub fn spelled(letters: Str) -> Plant {
@@ -35,6 +39,12 @@ pub fn spelling(symbols: [Symbol]) -> Text {
   letters
 }
 
+pub fn scene_of(vine: Survey, width: F64 = 9.0, height: F64 = 9.0, week: Int = 1) -> Scene {
+  Scene { survey: vine, trellis: Trellis { width, height }, week }
+}
+
+pub fn pick<T: Copy>(choices: [T], edit dice: Rng) -> T { choices[dice.below(choices.size)] }
+
 // A plant of up to 30 parts of every kind, which point every way.
 pub fn tangle(edit dice: Rng) -> Plant {
   var symbols: Plant = [], depth = 0
@@ -44,7 +54,7 @@ pub fn tangle(edit dice: Rng) -> Plant {
       symbols.push(:open)
     }
 
-    kind = if dice.chance(0.5) { Kind.stem } else { Kind.all[dice.below(Kind.all.size)] }
+    kind = if dice.chance(0.5) { Kind.stem } else { pick(Kind.all, edit dice) }
     length = if kind is :stem { 20.0 * dice.float() } else { 0.0 }
     symbols.push(:part(Part { kind, length, angle: F64(dice.between(-130, 130)) }))
     while depth > 0 and dice.chance(0.3) {

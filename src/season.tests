@@ -1,6 +1,6 @@
 import random { Rng }
 import ./gardening { grow, last_plan, parts, weeks_of }
-import ./samples { spelling }
+import ./samples { pick, spelling }
 
 const square = "trellis 60 by 60"
 
@@ -70,9 +70,9 @@ test "a season stops in just the first week that grows too many parts" (seed: u6
 // A part or two, each inside any number of brackets, and some inside the same ones.
 fn nest(edit dice: Rng) -> Text {
   match dice.below(8) {
-    0 | 1 => ["Tip", "Bud", "Leaf"][dice.below(3)]
-    2 => "[{nest(edit dice)} {["Tip", "Bud", "Leaf", "[]"][dice.below(4)]}]"
-    3 => "{["Bud", "Leaf"][dice.below(2)]} [{nest(edit dice)}]"
+    0 | 1 => pick(["Tip", "Bud", "Leaf"], edit dice)
+    2 => "[{nest(edit dice)} {pick(["Tip", "Bud", "Leaf", "[]"], edit dice)}]"
+    3 => "{pick(["Bud", "Leaf"], edit dice)} [{nest(edit dice)}]"
     else => "[{nest(edit dice)}]"
   }
 }
