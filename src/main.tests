@@ -1,7 +1,7 @@
 // These tests run the real main on a simulated machine.
 import server/scenarios { CommandResult, read_file, run_command, write_file }
 
-const example: [u8] = embed "../examples/shankhapushpa.vine"
+const example: Str = embed "../examples/shankhapushpa.vine"
 
 // Nothing here is left to chance, so the counts can be worked out by hand.
 const pole = """
@@ -17,6 +17,12 @@ const pole = """
 
 fn with_tool(scene: fn()) {
   scenarios.run(main, autostart: false, files: [("pole", pole)], scene)
+}
+
+// Runs a command on a garden, which stays in the file g.
+fn run_on(text: Str, command: Str) -> CommandResult {
+  write_file("g", text)
+  run_command(command)
 }
 
 fn refusal(exit_code: u8, message: Str) -> CommandResult {
@@ -58,20 +64,20 @@ test "compare shows each plan's last week, and the whole season's cuts" with sce
 
 test "--runs sums up what each seed grows by itself" with scenarios {
   with_tool(() => {
-    write_file("luck", "trellis 9 by 9 weeks 4 start Tip rule Tip chance 50% -> [Tip] self")
+    text = "trellis 9 by 9 weeks 4 start Tip rule Tip chance 50% -> [Tip] self"
     tips = [7, 8, 9, 10, 11]
       .map(seed => {
         last_line =
-          run_command("grow luck --seed {seed}").stdout.lines().last() else panic("no table")
+          run_on(text, "grow g --seed {seed}").stdout.lines().last() else panic("no table")
         last_line.words().list()[1].to_int() else panic("not a count")
       })
       .sorted()
 
     expect tips[0] < tips[4]
-    printed = run_command("compare luck --seed 7 --runs 5").stdout
+    printed = run_command("compare g --seed 7 --runs 5").stdout
     expect printed.contains("of seeds 7 to 11\n")
     expect printed.contains("unpruned  {tips.sum() / 5}.{tips.sum() % 5 * 2} ({tips[0]}-{tips[4]})")
-    expect run_command("compare luck --runs 0").exit_code == 2
+    expect run_command("compare g --runs 0").exit_code == 2
   })
 }
 
@@ -86,7 +92,7 @@ test "a mean that ends in a half goes up" with scenarios {
 
 test "a search of the example rounds each half up" with scenarios {
   with_tool(() => {
-    expect run_on(example.utf8_lossy(), "search g --runs 20").stdout == """
+    expect run_on(example, "search g --runs 20").stdout == """
       Plans tried: 4, kept: 4, best by cover
 
       Mean (least-most) of seeds 1 to 20
@@ -120,20 +126,16 @@ test "--svg never replaces the garden file, and says if it can't be saved" with 
 
 test "--seed takes the place of the file's seed" with scenarios {
   with_tool(() => {
-    write_file("pea", example)
-    expect run_command("grow pea --seed 1") == run_command("grow pea")
-    expect run_command("grow pea --seed 2").stdout.last_bytes(500)
-      != run_command("grow pea").stdout.last_bytes(500)
-
-    write_file("other", example.replace("seed 1", "seed 2"))
-    expect run_command("grow other") == run_command("grow pea --seed 2")
+    (as_written, reseeded) = (run_on(example, "grow g"), run_on(example, "grow g --seed 2"))
+    expect run_on(example, "grow g --seed 1") == as_written
+    expect reseeded.stdout.last_bytes(500) != as_written.stdout.last_bytes(500)
+    expect run_on(example.replace("seed 1", "seed 2"), "grow g") == reseeded
   })
 }
 
 test "a file from Windows reads the same" with scenarios {
   with_tool(() => {
-    write_file("other", "\u{feff}" + pole.replace("\n", "\r\n"))
-    expect run_command("grow other") == run_command("grow pole")
+    expect run_on("\u{feff}" + pole.replace("\n", "\r\n"), "grow g") == run_command("grow pole")
   })
 }
 
@@ -169,16 +171,14 @@ test "each failure has its message and exit code" with scenarios {
       == refusal(2, "there's no plan called `x`, only unpruned, pinch")
     expect run_command("grow pole --weeks -1").exit_code == 2
 
-    write_file("bad", "\ntrellis 40 x 20")
-    expect run_command("grow bad") == refusal(1, "line 2, column 12: expected `by`, but found `x`")
-    write_file("bad", "{pole}\nrule Stem chance 60 -> nothing")
-    expect run_command("grow bad") == refusal(
+    expect run_on("\ntrellis 40 x 20", "grow g")
+      == refusal(1, "line 2, column 12: expected `by`, but found `x`")
+    expect run_on("{pole}\nrule Stem chance 60 -> nothing", "grow g") == refusal(
       1,
       "line 9: a chance isn't between 0% and 100%, in week 2 of plan unpruned with seed 1",
     )
 
-    write_file("bad", "{pole}\nrule Stem -> self(length = 1{"0".repeat(308)})")
-    expect run_command("grow bad")
+    expect run_on("{pole}\nrule Stem -> self(length = 1{"0".repeat(308)})", "grow g")
       == refusal(1, "the vine is too long to measure, in week 3 of plan unpruned with seed 1")
   })
 }
@@ -196,9 +196,8 @@ fn too_many(limit: Int, place: Str) -> CommandResult {
 
 test "a vine may have just --max-parts parts, counted before the week's cuts" with scenarios {
   with_tool(() => {
-    write_file("g", doubling)
     (command, plan) = each(("grow g --plan bare", "bare"), ("compare g", "unpruned"))
-    expect run_command("{command} --max-parts 15") == run_command(command)
+    expect run_on(doubling, "{command} --max-parts 15") == run_command(command)
     expect run_command("{command} --max-parts 14 --svg out.svg")
       == too_many(14, "week 3 of plan {plan} with seed 1")
     expect read_file("out.svg") is none
@@ -214,20 +213,18 @@ test "a vine may have just --max-parts parts, counted before the week's cuts" wi
 
 test "the limit covers the starting plant, and every plan and seed" with scenarios {
   with_tool(() => {
-    write_file("g", "trellis 9 by 9 weeks 0 start [[Bud]] [] Tip")
-    expect run_command("grow g --max-parts 2").exit_code == 0
+    expect run_on("trellis 9 by 9 weeks 0 start [[Bud]] [] Tip", "grow g --max-parts 2").exit_code
+      == 0
     expect run_command("grow g --max-parts 1") == too_many(1, "week 0 of plan unpruned with seed 1")
 
-    write_file(
-      "g",
+    text = """
+      trellis 9 by 9 weeks 2 start Bud Tip
+      rule Bud when above is nothing chance 10% -> Tip Tip Tip
+      plan pinched week 1: pinch
       """
-        trellis 9 by 9 weeks 2 start Bud Tip
-        rule Bud when above is nothing chance 10% -> Tip Tip Tip
-        plan pinched week 1: pinch
-        """,
-    )
+
     seed = List.filled_by(100, at => at + 1).first_where(each => {
-      run_command("grow g --plan pinched --max-parts 2 --seed {each}").exit_code == 1
+      run_on(text, "grow g --plan pinched --max-parts 2 --seed {each}").exit_code == 1
     }) else panic("no seed wakes the bud")
 
     expect seed > 1
@@ -305,12 +302,6 @@ const forked = """
     week a: pinch
     week b: pinch
   """
-
-// Runs a command on a garden, which is in the file g.
-fn run_on(text: Str, command: Str) -> CommandResult {
-  write_file("g", text)
-  run_command(command)
-}
 
 test "grow follows the variant that's named" with scenarios {
   with_tool(() => {
@@ -514,10 +505,7 @@ const two_pinches = """
 
 test "search drops a plan that any seed takes beyond the trellis" with scenarios {
   with_tool(() => {
-    expect run_on(
-      example.utf8_lossy() + two_pinches,
-      "search g --runs 10 --top 5 --max-beyond 0",
-    ).stdout == """
+    expect run_on(example + two_pinches, "search g --runs 10 --top 5 --max-beyond 0").stdout == """
       Plans tried: 33, kept: 30, best by cover
 
       Mean (least-most) of seeds 1 to 10
@@ -535,7 +523,7 @@ test "search drops a plan that any seed takes beyond the trellis" with scenarios
 test "search ranks by bloom, within a number of cuts" with scenarios {
   with_tool(() => {
     expect run_on(
-      example.utf8_lossy() + two_pinches,
+      example + two_pinches,
       "search g --runs 5 --seed 4 --by bloom --top 4 --max-cuts 3",
     ).stdout == """
       Plans tried: 33, kept: 2, best by bloom
