@@ -1,10 +1,30 @@
-// These tests run the real main on a simulated machine.
+// Runs the real main on a simulated machine. The tests that do so are in commands/, by topic, and
+// this file has the helpers and the gardens that they share.
 import server/scenarios { CommandResult, read_file, run_command, write_file }
 
-const example: Str = embed "../examples/shankhapushpa.vine"
+// Runs a scene on a machine that has the command, and the garden `pole` in a file of that name.
+pub fn with_tool(scene: fn()) {
+  scenarios.run(main, autostart: false, files: [("pole", pole)], scene)
+}
+
+// Runs a command on a garden, which stays in the file g.
+pub fn run_on(text: Str, command: Str) -> CommandResult {
+  write_file("g", text)
+  run_command(command)
+}
+
+pub fn refusal(exit_code: u8, message: Str) -> CommandResult {
+  CommandResult { exit_code, stderr: "vine: {message}\n" }
+}
+
+pub fn too_many(limit: Int, place: Str) -> CommandResult {
+  refusal(1, "the vine has more parts than the limit of {limit} (--max-parts {limit}), in {place}")
+}
+
+pub const example: Str = embed "../examples/shankhapushpa.vine"
 
 // Nothing here is left to chance, so the counts can be worked out by hand.
-const pole = """
+pub const pole = """
   trellis 40 by 20
   weeks 3
   start Tip
@@ -15,280 +35,16 @@ const pole = """
     week 1: pinch
   """
 
-fn with_tool(scene: fn()) {
-  scenarios.run(main, autostart: false, files: [("pole", pole)], scene)
-}
-
-// Runs a command on a garden, which stays in the file g.
-fn run_on(text: Str, command: Str) -> CommandResult {
-  write_file("g", text)
-  run_command(command)
-}
-
-fn refusal(exit_code: u8, message: Str) -> CommandResult {
-  CommandResult { exit_code, stderr: "vine: {message}\n" }
-}
-
-test "grow counts each week" with scenarios {
-  with_tool(() => {
-    expect run_command("grow pole").stdout.ends_with("""
-      week  tips  flowers  shoots beyond  cover %  cuts
-         0     1        0              0        0     0
-         1     1        0              0        5     0
-         2     1        0              0       10     0
-         3     1        1              1       10     0
-
-      """)
-    expect run_command("grow pole --plan pinch --weeks 2").stdout.ends_with("""
-         0     1        0              0        0     0
-         1     0        0              0        5     1
-         2     1        0              0        5     0
-
-      """)
-  })
-}
-
-test "compare shows each plan's last week, and the whole season's cuts" with scenarios {
-  with_tool(() => {
-    printed = run_command("compare pole").stdout
-    expect printed.lines()[0] == "Week 3, seed 1"
-    expect printed.lines()[2].words().list() == ["unpruned", "pinch"]
-    expect printed.ends_with("""
-      plan      tips  flowers  shoots beyond  cover %  cuts
-      unpruned     1        1              1       10     0
-      pinch        1        0              0        8     1
-
-      """)
-  })
-}
-
-test "--runs sums up what each seed grows by itself" with scenarios {
-  with_tool(() => {
-    text = "trellis 9 by 9 weeks 4 start Tip rule Tip chance 50% -> [Tip] self"
-    tips = [7, 8, 9, 10, 11]
-      .map(seed => {
-        last_line =
-          run_on(text, "grow g --seed {seed}").stdout.lines().last() else panic("no table")
-        last_line.words().list()[1].to_int() else panic("not a count")
-      })
-      .sorted()
-
-    expect tips[0] < tips[4]
-    printed = run_command("compare g --seed 7 --runs 5").stdout
-    expect printed.contains("of seeds 7 to 11\n")
-    expect printed.contains("unpruned  {tips.sum() / 5}.{tips.sum() % 5 * 2} ({tips[0]}-{tips[4]})")
-    expect run_command("compare g --runs 0").exit_code == 2
-  })
-}
-
-test "a mean that ends in a half goes up" with scenarios {
-  with_tool(() => {
-    text = "trellis 90 by 120 weeks 1 start Bud rule Bud chance 40% -> Flower"
-    (seed, mean) = each((17, "0.3"), (15, "0.4"))  // exactly 0.25 and 0.35
-    expect run_on(text, "{each("compare", "search")} g --runs 20 --seed {seed}").stdout
-      .contains("unpruned  0.0 (0-0)  {mean} (0-1)  ")
-  })
-}
-
-test "a search of the example rounds each half up" with scenarios {
-  with_tool(() => {
-    expect run_on(example, "search g --runs 20").stdout == """
-      Plans tried: 4, kept: 4, best by cover
-
-      Mean (least-most) of seeds 1 to 20
-      plan                  tips      flowers  shoots beyond       cover %       cuts         bloom  won-tied-lost
-      pinch-twice     7.2 (5-10)   9.2 (6-14)      2.7 (1-4)  39.3 (29-48)  4.0 (4-4)  32.5 (17-46)         0-20-0
-      pinch-and-trim   3.8 (1-5)  10.6 (6-17)      0.0 (0-0)  38.8 (30-48)  6.1 (4-8)  41.6 (29-53)         8-1-11
-      pinch-once       3.0 (3-3)  11.0 (7-14)      2.3 (1-3)  33.1 (27-37)  1.0 (1-1)  65.1 (46-82)         2-0-18
-      unpruned         1.0 (1-1)    5.4 (2-9)      1.0 (1-1)  13.1 (11-16)  0.0 (0-0)  41.4 (30-52)         0-0-20
-
-      """
-  })
-}
-
-test "--svg draws each week or each plan, and changes nothing that's printed" with scenarios {
-  with_tool(() => {
-    (command, panels) = each(("grow", 4), ("compare", 2), ("compare --runs 3", 2))
-    expect run_command("{command} pole --svg out.svg") == run_command("{command} pole")
-    expect read_file("out.svg") is some(svg) and svg.count("% cover") == panels
-  })
-}
-
-test "--svg never replaces the garden file, and says if it can't be saved" with scenarios {
-  with_tool(() => {
-    expect run_command("grow pole --svg ./pole")
-      == refusal(2, "--svg would overwrite the garden file")
-    expect read_file("pole") == pole
-    expect run_command("grow pole --svg nowhere/out.svg")
-      == refusal(3, "the picture wasn't saved: \"nowhere/out.svg\": no such file or folder")
-  })
-}
-
-test "--seed takes the place of the file's seed" with scenarios {
-  with_tool(() => {
-    (as_written, reseeded) = (run_on(example, "grow g"), run_on(example, "grow g --seed 2"))
-    expect run_on(example, "grow g --seed 1") == as_written
-    expect reseeded.stdout.last_bytes(500) != as_written.stdout.last_bytes(500)
-    expect run_on(example.replace("seed 1", "seed 2"), "grow g") == reseeded
-  })
-}
-
-test "a file from Windows reads the same" with scenarios {
-  with_tool(() => {
-    expect run_on("\u{feff}" + pole.replace("\n", "\r\n"), "grow g") == run_command("grow pole")
-  })
-}
-
-test "a carriage return alone ends a comment, and counts as a line" with scenarios {
-  with_tool(() => {
-    lines = [
-      "trellis 90 by 120 weeks 2",
-      "start Tip # a seedling",
-      "rule Tip -> Stem(length = 10) self",
-      "plan a week 1: pinch",
-    ]
-
-    expect run_on(lines.join("\r") + "\r", "search g").stdout == """
-      Plans tried: 2, kept: 2, best by cover
-
-      Seed 1
-      plan      tips  flowers  shoots beyond  cover %  cuts  bloom  won-tied-lost
-      unpruned     1        0              0        2     0      0          0-1-0
-      a            0        0              0        1     1      0          0-0-1
-
-      """
-
-    mixed = "trellis 90 by 120 weeks 2\r\n# a seedling\rstart Tip\nrule Tip -> Twig\r"
-    expect run_on(mixed, "compare g")
-      == refusal(1, "line 4, column 13: expected Tip, Bud, Stem, Leaf or Flower, but found `Twig`")
-  })
-}
-
-test "each failure has its message and exit code" with scenarios {
-  with_tool(() => {
-    expect run_command("grow x") == refusal(2, "\"x\": no such file or folder")
-    expect run_command("grow pole --plan x")
-      == refusal(2, "there's no plan called `x`, only unpruned, pinch")
-    expect run_command("grow pole --weeks -1").exit_code == 2
-
-    expect run_on("\ntrellis 40 x 20", "grow g")
-      == refusal(1, "line 2, column 12: expected `by`, but found `x`")
-    expect run_on("{pole}\nrule Stem chance 60 -> nothing", "grow g") == refusal(
-      1,
-      "line 9: a chance isn't between 0% and 100%, in week 2 of plan unpruned with seed 1",
-    )
-
-    expect run_on("{pole}\nrule Stem -> self(length = 1{"0".repeat(308)})", "grow g")
-      == refusal(1, "the vine is too long to measure, in week 3 of plan unpruned with seed 1")
-  })
-}
-
-const doubling = """
+// It has 1, 3, 7 and then 15 parts.
+pub const doubling = """
   trellis 60 by 60 weeks 3
   start Tip(angle = 10)
   rule Tip -> Stem(length = 15) [Tip(angle = angle + 30)] self
   plan bare week 3: pinch
   """
 
-fn too_many(limit: Int, place: Str) -> CommandResult {
-  refusal(1, "the vine has more parts than the limit of {limit} (--max-parts {limit}), in {place}")
-}
-
-test "a vine may have just --max-parts parts, counted before the week's cuts" with scenarios {
-  with_tool(() => {
-    (command, plan) = each(("grow g --plan bare", "bare"), ("compare g", "unpruned"))
-    expect run_on(doubling, "{command} --max-parts 15") == run_command(command)
-    expect run_command("{command} --max-parts 14 --svg out.svg")
-      == too_many(14, "week 3 of plan {plan} with seed 1")
-    expect read_file("out.svg") is none
-    expect run_command("grow g --max-parts 15").stdout.ends_with("""
-         0     1        0              0        0     0
-         1     2        0              0        3     0
-         2     4        0              0        8     0
-         3     8        0              0       18     0
-
-      """)
-  })
-}
-
-test "the limit covers the starting plant, and every plan and seed" with scenarios {
-  with_tool(() => {
-    expect run_on("trellis 9 by 9 weeks 0 start [[Bud]] [] Tip", "grow g --max-parts 2").exit_code
-      == 0
-    expect run_command("grow g --max-parts 1") == too_many(1, "week 0 of plan unpruned with seed 1")
-
-    text = """
-      trellis 9 by 9 weeks 2 start Bud Tip
-      rule Bud when above is nothing chance 10% -> Tip Tip Tip
-      plan pinched week 1: pinch
-      """
-
-    seed = List.filled_by(100, at => at + 1).first_where(each => {
-      run_on(text, "grow g --plan pinched --max-parts 2 --seed {each}").exit_code == 1
-    }) else panic("no seed wakes the bud")
-
-    expect seed > 1
-    expect run_command("compare g --runs 100 --max-parts 2")
-      == too_many(2, "week 2 of plan pinched with seed {seed}")
-  })
-}
-
-fn too_many_branches(limit: Int, place: Str) -> CommandResult {
-  reason = "the vine has more side branches than the limit of {2 * limit}"
-  refusal(1, "{reason} (twice --max-parts {limit}), in {place}")
-}
-
-test "a vine may have twice as many side branches, counted before the week's cuts" with scenarios {
-  with_tool(() => {
-    text = "trellis 60 by 60 weeks 9 start Tip rule Tip -> [self] plan late week 5: pinch"
-    expect run_on(text, "grow g --plan late --max-parts 2 --svg out.svg")
-      == too_many_branches(2, "week 5 of plan late with seed 1")
-    expect read_file("out.svg") is none
-    expect run_command("{each("compare", "search")} g --max-parts 2 --seed 7")
-      == too_many_branches(2, "week 5 of plan unpruned with seed 7")
-    expect run_command("grow g --max-parts 2 --weeks 4") == run_command("grow g --weeks 4")
-    expect run_command("grow g --max-parts {Int.max_value()}") == run_command("grow g")
-  })
-}
-
-test "the starting plant's side branches are limited too" with scenarios {
-  with_tool(() => {
-    expect run_on("trellis 60 by 60 weeks 1 start [[[Tip]]]", "compare g --max-parts 1")
-      == too_many_branches(1, "week 0 of plan unpruned with seed 1")
-  })
-}
-
-test "brackets with no part inside aren't a side branch" with scenarios {
-  with_tool(() => {
-    text = """
-      trellis 60 by 60 weeks 1
-      start [[Leaf]] Tip
-      rule Leaf -> nothing
-      rule Tip -> Stem(length = 15) [[[[self]]]]
-      """
-
-    expect run_on(text, "search g --max-parts 2").stdout == """
-      Plans tried: 1, kept: 1, best by cover
-
-      Seed 1
-      plan      tips  flowers  shoots beyond  cover %  cuts  bloom  won-tied-lost
-      unpruned     1        0              0        3     0      0          0-1-0
-
-      """
-  })
-}
-
-test "--max-parts is a whole number from 1" with scenarios {
-  with_tool(() => {
-    refused =
-      run_command("{each("grow", "compare")} pole --max-parts {each("0", "-1", "1.5", "x")}")
-    expect refused.exit_code == 2
-      and refused.stdout == ""
-      and refused.stderr.contains("--max-parts")
-  })
-}
-
-const forked = """
+// A vine with no luck, a plain plan and an open one.
+pub const forked = """
   trellis 50 by 50 weeks 9
   start Tip(angle = 3)
   rule Tip -> Stem(length = 9) [Bud(angle = angle - 38)] [Bud(angle = angle + 41)] self
@@ -301,6 +57,16 @@ const forked = """
     try b from 2 to 6 every 2 after a
     week a: pinch
     week b: pinch
+  """
+
+// An open plan to add to the example.
+pub const two_pinches = """
+  plan two
+    try a from 3 to 6
+    try b from 5 to 12 after a
+    week a: pinch
+    week b: pinch
+    week 19: trim to trellis
   """
 
 test "grow follows the variant that's named" with scenarios {
@@ -493,15 +259,6 @@ test "search tries one plan's variants, without those that are left out" with sc
       """
   })
 }
-
-const two_pinches = """
-  plan two
-    try a from 3 to 6
-    try b from 5 to 12 after a
-    week a: pinch
-    week b: pinch
-    week 19: trim to trellis
-  """
 
 test "search drops a plan that any seed takes beyond the trellis" with scenarios {
   with_tool(() => {
@@ -865,15 +622,4 @@ test "an `and` or an `or` that's settled takes no roll, even inside another" wit
 
       """
   })
-}
-
-// Changes one byte of the example, or truncates it there.
-test "a damaged file is refused or grown, and never crashes" (position: u16, new_byte: u8?) {
-  var input = concat([example, each("", two_pinches)])
-  index = Int(position) % input.size
-  if new_byte is some(byte) { input[index] = byte } else { input.truncate(index) }
-  setup = garden.parse(input.utf8_lossy()) catch _ { return }
-  for plan in setup.catalog.first_variants() {
-    _ = report.diary(Garden { ..setup, weeks: 6 }, plan, false) catch _ { continue }
-  }
 }
