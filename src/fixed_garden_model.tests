@@ -1,5 +1,6 @@
-// Checks whole seasons against a model that's written from the spec, and shares no code with the
-// program. The model is a tree, with these rules built in.
+// Checks whole seasons of one garden, under generated cuts, against a short model that's written
+// from the spec, and shares no code with the program. The model is a tree with the garden's rules
+// built in. any_garden_model.tests has a longer one, which follows any rules and has geometry.
 import ./counts
 import ./garden
 import ./gardening { grow, last_plan }

@@ -1,5 +1,6 @@
 // Checks whole seasons of generated gardens against a model that's written from README.md and
-// NOTES.md, and shares no code with the program. The model's plant is a tree.
+// NOTES.md, and shares no code with the program. The model's plant is a tree, which follows a
+// recipe's rules. fixed_garden_model.tests has a much shorter model, of one garden.
 import ./counts { Counts }
 import ./garden
 import ./gardening { grow, last_plan }
