@@ -28,3 +28,15 @@ test "--svg never replaces the garden file, and says if it can't be saved" with 
       == refusal(3, "the picture wasn't saved: \"nowhere/out.svg\": no such file or folder")
   })
 }
+
+test "no table is printed if the picture can't be saved" with scenarios {
+  with_tool(() => {
+    text = """
+      trellis 100 by 100 weeks 1
+      start Stem(length = 40) Tip
+      """
+
+    expect run_on(text, "compare g --svg nowhere/out.svg")
+      == refusal(3, "the picture wasn't saved: \"nowhere/out.svg\": no such file or folder")
+  })
+}

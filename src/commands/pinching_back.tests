@@ -220,3 +220,25 @@ test "a pinch's length can't be a percentage" with scenarios {
       == refusal(1, "line 3, column 30: this has to be in centimeters, and not a percentage")
   })
 }
+
+test "asking for every tip by rank can take less than asking with no rank" with scenarios {
+  with_tool(() => {
+    text = """
+      trellis 100 by 100 weeks 1
+      start Stem(length = 20) Tip Stem(length = 20) Tip
+      plan ranked week 1: pinch 2 highest back 25
+      plan all week 1: pinch back 25
+      """
+
+    expect run_on(text, "search g").stdout == """
+      Plans tried: 3, kept: 3, best by cover
+
+      Seed 1
+      plan      tips  flowers  shoots beyond  cover %  cuts  bloom  won-tied-lost
+      unpruned     2        0              0        4     0      0          0-1-0
+      ranked       0        0              0        2     1      0          0-0-1
+      all          0        0              0        0     1      0          0-0-1
+
+      """
+  })
+}

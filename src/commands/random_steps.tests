@@ -1,6 +1,6 @@
 // The rolls that a step's `where` takes. rolls.tests tries generated ones.
 import server/scenarios
-import /src/main { run_on, with_tool }
+import /src/main { refusal, run_on, with_tool }
 
 test "an `and` or an `or` that's settled takes no roll, even inside another" with scenarios {
   with_tool(() => {
@@ -29,5 +29,19 @@ test "an `and` or an `or` that's settled takes no roll, even inside another" wit
       in-if        1        0              0        0     0      0          0-1-0
 
       """
+  })
+}
+
+test "a mistake that's reached stops the command, even behind a roll that can't matter"
+    with scenarios {
+  with_tool(() => {
+    text = """
+      trellis 90 by 120 weeks 1 start Tip
+      plan p
+        week 1: pinch where random(0, 1) < 0.5 and 1 / length > 2 and order = 1
+      """
+
+    expect run_on(text, "compare g --runs 3")
+      == refusal(1, "line 3: a formula divides by zero, in week 1 of plan p with seed 3")
   })
 }

@@ -150,3 +150,18 @@ test "a failure stops a search and names the variant, even one that's over a lim
     ) == refusal(1, "line 9: a formula divides by zero, in week 2 of plan p/2 with seed 1")
   })
 }
+
+test "a variant that goes wrong only as it grows stops the search" with scenarios {
+  with_tool(() => {
+    text = """
+      trellis 100 by 100 weeks 1
+      start Stem(length = 40) Tip
+      plan p
+        try n from 0 to 2
+        week 1: pinch where height / n > 5
+      """
+
+    expect run_on(text, "search g")
+      == refusal(1, "line 5: a formula divides by zero, in week 1 of plan p/0 with seed 1")
+  })
+}
