@@ -192,15 +192,15 @@ fn is_ahead(rank: Rank, part: Placed, other: Placed) -> Bool {
   }
 }
 
-fn Model.is_beyond(self, part: Placed, other: Placed) -> Bool {
+fn Model.grows_from(self, part: Placed, other: Placed) -> Bool {
   below = @find(part, :below) else return false
-  below.node.id == other.node.id or @is_beyond(below, other)
+  below.node.id == other.node.id or @grows_from(below, other)
 }
 
 // The part to cut, so as to take `length` off the shoot below a tip, and the length of its stub.
 fn Model.cut_back(self, tip: Placed, length: F64) -> (Placed, F64) {
   if length == 0.0 { return (tip, 0.0) }
-  shoot = @placed.values().filter(part => part.shoot == tip.shoot and @is_beyond(tip, part))
+  shoot = @placed.values().filter(part => part.shoot == tip.shoot and @grows_from(tip, part))
   var reached = 0.0
   for _, part in reverse shoot {
     if part.node.kind is not :stem { continue }
@@ -220,7 +220,7 @@ fn Model.chosen(self, take left: List<Placed>, only: (Rank, Int)?, back: F64) ->
     at = left.find_where(part => not left.any(other => is_ahead(rank, other, part))) else break
     choice = left.remove(at)
     (cut, _) = @cut_back(choice, back)
-    left.retain(part => part.node.id != cut.node.id and not @is_beyond(part, cut))
+    left.retain(part => part.node.id != cut.node.id and not @grows_from(part, cut))
     chosen.push(choice)
   }
 

@@ -3,7 +3,7 @@ import ./neighbors { walk_down }
 import ./plant { Symbol }
 import ./ranking { Count, Rank, is_ascending }
 import ./shortening { site }
-import ./survey { Survey, is_beyond, takes_off }
+import ./survey { Survey, grows_from, takes_off }
 
 part proofs/choosing
 
@@ -79,18 +79,18 @@ fn mark_gone(edit gone: List<Int>, vine: Survey, cut: Int) {
   var at = cut + 1
   while vine.below.get(at) is some(some(bearer)) and bearer >= cut {
     invariant cut < at <= gone.size and are_runs(vine, gone)
-    invariant every each in cut + 1..at { is_beyond(vine, each, cut) }
+    invariant every each in cut + 1..at { grows_from(vine, each, cut) }
     invariant every each, run in gone { (run > 0) == ((old gone)[each] > 0 or cut < each < at) }
 
     gone[at] = max(gone[at], 1)
-    prove every each in at..at + gone[at] { is_beyond(vine, each, cut) } by {
-      survey.beyond_carries_on(vine, each, at, cut)
+    prove every each in at..at + gone[at] { grows_from(vine, each, cut) } by {
+      survey.grows_from_is_transitive(vine, each, at, cut)
     }
 
     at += gone[at]
   }
 
-  prove every each in at..gone.size { not is_beyond(vine, each, cut) } by {
+  prove every each in at..gone.size { not grows_from(vine, each, cut) } by {
     run_is_unbroken(vine, cut, at, each)
   }
 

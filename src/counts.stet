@@ -78,7 +78,7 @@ fn count_shoots_beyond(vine: Survey, frame: Trellis) -> Int {
       :close => is_counted = outer.pop() else panic("a plant's brackets are balanced")
       :part(part) => if not is_counted
           and part.kind is :stem | :tip
-          and vine.places[at].is_beyond(frame) {
+          and vine.places[at].is_outside(frame) {
         is_counted = true
         total += 1
       }

@@ -12,18 +12,18 @@ pub type Cut =
   | leaving(F64)  // goes through a stem, and leaves this many centimeters of it
 
 // A part is beyond a cut if its way down to the root passes through a part that's cut.
-spec fn is_beyond(symbols: [Symbol], cuts: [Cut?], at: Int) -> Bool {
+spec fn is_past_a_cut(symbols: [Symbol], cuts: [Cut?], at: Int) -> Bool {
   decreases at
 
   below = walk_down(symbols, at, 0) else return false
-  (below < cuts.size and cuts[below] is not none) or is_beyond(symbols, cuts, below)
+  (below < cuts.size and cuts[below] is not none) or is_past_a_cut(symbols, cuts, below)
 }
 
 // What should be left of one symbol.
 spec fn remnant(symbols: [Symbol], cuts: [Cut?], at: Int) -> [Symbol] {
   if not (0 <= at < symbols.size and at < cuts.size) { return [] }
   :part(part) = symbols[at] else return [symbols[at]]
-  if is_beyond(symbols, cuts, at) { return [] }
+  if is_past_a_cut(symbols, cuts, at) { return [] }
   match cuts[at] {
     none => [symbols[at]]
     some(:whole) => []
@@ -73,7 +73,8 @@ spec fn is_undisturbed(vine: Survey, cuts: [Cut?], left: Survey, at: Int) -> Boo
 // How many times the gardener has to cut, before `end`. A cut that's beyond another needn't be
 // made.
 spec fn needed(symbols: [Symbol], cuts: [Cut?], end: Int) -> Int {
-  range_list(0, end).count(at => cuts.get(at) is some(some(_)) and not is_beyond(symbols, cuts, at))
+  range_list(0, end)
+    .count(at => cuts.get(at) is some(some(_)) and not is_past_a_cut(symbols, cuts, at))
 }
 
 pub data Pruned { left: Survey, cuts: Int }
@@ -116,7 +117,7 @@ fn apply(symbols: [Symbol], cuts: [Cut?]) -> Plant {
   claim identical(result, remains(symbols, cuts, symbols.size))
   claim is_balanced(result) by { brackets_stay(symbols, cuts, symbols.size) }
 
-  beyond = all_beyond(symbols, cuts)
+  beyond = all_past_a_cut(symbols, cuts)
   var kept: Plant = []
   for at, symbol in symbols {
     match symbol {
@@ -138,23 +139,23 @@ fn count_needed(symbols: [Symbol], cuts: [Cut?]) -> Int {
   claim result == needed(symbols, cuts, symbols.size)
 
   var count = 0
-  for at, is_gone in all_beyond(symbols, cuts) {
+  for at, is_gone in all_past_a_cut(symbols, cuts) {
     if cuts[at] is not none and not is_gone { count += 1 }
   }
 
   count
 }
 
-fn all_beyond(symbols: [Symbol], cuts: [Cut?]) -> List<Bool> {
+fn all_past_a_cut(symbols: [Symbol], cuts: [Cut?]) -> List<Bool> {
   require cuts.size == symbols.size
   proved require is_balanced(symbols)
   claim result.size == symbols.size
-  claim every at in 0..symbols.size { result[at] == is_beyond(symbols, cuts, at) }
+  claim every at in 0..symbols.size { result[at] == is_past_a_cut(symbols, cuts, at) }
 
   var beyond = List<Bool>()
   for at, below in neighbors.all_below(symbols) {
     invariant beyond.size == at
-    invariant every done in 0..at { beyond[done] == is_beyond(symbols, cuts, done) }
+    invariant every done in 0..at { beyond[done] == is_past_a_cut(symbols, cuts, done) }
 
     beyond.push(below is some(bearer) and (cuts[bearer] is not none or beyond[bearer]))
   }

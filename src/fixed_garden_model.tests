@@ -61,14 +61,14 @@ fn snipped(shoot: [Node], order: Int, snip: Snip, edit cuts: Int) -> List<Node> 
 
 // Every shoot points straight up, so the trellis is three and a half stems high.
 fn shoots_beyond(shoot: [Node], stems_below: Int) -> Int {
-  var stems = stems_below, on_the_sides = 0, is_beyond = false
+  var stems = stems_below, on_the_sides = 0, sticks_out = false
   for node in shoot {
     if node.kind is :stem { stems += 1 }
-    if stems > 3 and node.kind is :stem | :tip { is_beyond = true }
+    if stems > 3 and node.kind is :stem | :tip { sticks_out = true }
     on_the_sides += shoots_beyond(node.side, stems)
   }
 
-  on_the_sides + if is_beyond { 1 } else { 0 }
+  on_the_sides + if sticks_out { 1 } else { 0 }
 }
 
 fn described(shoot: [Node]) -> Text {

@@ -102,7 +102,7 @@ pub fn Condition.holds(self, scene: Scene, at: Int, dice: fn(Int) -> F64) -> Boo
     }
     :is_kind(route, kind) => scene.follow(at, route).map(to => scene.survey.part(to).kind) == kind
     :outside(route) =>
-      scene.follow(at, route) is some(to) and scene.survey.places[to].is_beyond(scene.trellis)
+      scene.follow(at, route) is some(to) and scene.survey.places[to].is_outside(scene.trellis)
     :opposite(condition) => not condition.holds(scene, at, dice)
     :all_of(conditions) => conditions.all(each => each.holds(scene, at, dice))
     :any_of(conditions) => conditions.any(each => each.holds(scene, at, dice))

@@ -60,13 +60,13 @@ pub fn Rules.grow(self, last_week: Scene, max_parts: PartLimit) -> Plant uses no
   }
 
   claim if succeeds { is_balanced(result) }
-  claim if succeeds { size.is_within(result, max_parts) }
+  claim if succeeds { size.fits_the_limits(result, max_parts) }
 
   var next: Plant = [], tally = Tally()
   for at in 0..last_week.survey.symbols.size {
     invariant depth(next) == depth(last_week.survey.symbols[..at])
     invariant identical(tally.seen, next)
-    invariant if is_balanced(next) { size.is_within(next, max_parts) }
+    invariant if is_balanced(next) { size.fits_the_limits(next, max_parts) }
 
     grown = @successor(last_week, at)
     tally.add(grown, max_parts)

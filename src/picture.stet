@@ -107,7 +107,7 @@ fn vine_shapes(panel: Panel, frame: Trellis, shared_view: View) -> List<Html> {
 
 fn part_shape(part: Part, place: Place, frame: Trellis, shared_view: View) -> Html {
   shape = match part.kind {
-    :stem => return stem_pen(part, place.is_beyond(frame)).line(shared_view, place.foot, place.end)
+    :stem => return stem_pen(part, place.is_outside(frame)).line(shared_view, place.foot, place.end)
     :tip => tip
     :bud => bud
     :leaf => leaf
@@ -119,9 +119,9 @@ fn part_shape(part: Part, place: Place, frame: Trellis, shared_view: View) -> Ht
   "<g class=\"{part.kind.name}\" transform=\"{placing}\">{shape}</g>\n"
 }
 
-fn stem_pen(stem: Part, is_beyond: Bool) -> Pen {
+fn stem_pen(stem: Part, is_outside: Bool) -> Pen {
   Pen {
-    color: if is_beyond { "#c8402b" } else { "#3f6b2f" },
+    color: if is_outside { "#c8402b" } else { "#3f6b2f" },
     width: 1.4 + F64(min(stem.age, 20)) / 10.0,  // A stem thickens for its first 20 weeks.
   }
 }

@@ -63,7 +63,7 @@ fn expect_to_show(drawing: Str, vine: Survey) {
         expect numbers(shape, `d="M`) is [x1, y1, x2, y2]
           and ruler.shows(x1, y1, place.foot)
           and ruler.shows(x2, y2, place.end)
-        expect shape.contains("#c8402b") == place.is_beyond(small)
+        expect shape.contains("#c8402b") == place.is_outside(small)
       } else {
         expect numbers(shape, `transform="`) is [x, y, angle]
           and ruler.shows(x, y, place.end)

@@ -38,7 +38,7 @@ fn Step.cuts(self, scene: Scene, edit dice: Dice) -> List<Cut?> {
   claim if @action is :trim_to_trellis {
     succeeds and every at, symbol in scene.survey.symbols {
       (result[at] is not none)
-        == (symbol is :part(_) and scene.survey.places[at].is_beyond(scene.trellis))
+        == (symbol is :part(_) and scene.survey.places[at].is_outside(scene.trellis))
     }
   }
 

@@ -140,19 +140,19 @@ test "a trim leaves nothing outside, takes nothing it needn't, and moves nothing
   frame = garden.parse(twins).trellis
   whole = weeks_of(twins, seed)[6].vine
   trimmed = weeks_of("{twins} plan p week 6: trim to trellis", seed)[6].vine
-  expect not trimmed.places.any(place => place.is_beyond(frame))
+  expect not trimmed.places.any(place => place.is_outside(frame))
 
   for at, symbol in whole.symbols {
     :part(part) = symbol else continue
     var below = whole.below[at]
-    while below is some(bearer) and not whole.places[bearer].is_beyond(frame) {
+    while below is some(bearer) and not whole.places[bearer].is_outside(frame) {
       below = whole.below[bearer]
     }
 
     found = trimmed.symbols.find_where(each => each is :part(other) and other.luck == part.luck)
     expect (found is none) == (below is not none)
     place = trimmed.places[found else continue]
-    if whole.places[at].is_beyond(frame) {
+    if whole.places[at].is_outside(frame) {
       to_the_edge = min(30.0 - place.end.x.abs(), min(place.end.y, 60.0 - place.end.y))
       expect place.foot == whole.places[at].foot and to_the_edge < 1.0e-9
     } else {

@@ -1,7 +1,7 @@
 // Where the cut goes when a shoot is taken back by a length.
 import ./cutting { Cut }
 import ./neighbors
-import ./survey { Survey, is_beyond, takes_off }
+import ./survey { Survey, grows_from, takes_off }
 import ./trellis { hair }
 
 part proofs/shortening
@@ -67,7 +67,7 @@ pub fn site(vine: Survey, from: Int, length: F64) -> Site {
 
     below = vine.below[at] else break
     if vine.above[below] != at { break }  // That part is on the shoot that bears this one.
-    proof survey.beyond_carries_on(vine, from, at, below)
+    proof survey.grows_from_is_transitive(vine, from, at, below)
     prove every each in below + 1..at { left_at(vine, each, from, length) is none } by {
       none_is_skipped(vine, each, at, from, length)
     }

@@ -40,10 +40,10 @@ pub fn Score.new(outcomes: [Outcome], goal: Goal, limits: Limits) -> Score {
 }
 
 fn Limits.allow(self, outcome: Outcome) -> Bool {
-  is_within(outcome.last_week.shoots_beyond, @shoots_beyond) and is_within(outcome.cuts, @cuts)
+  meets_limit(outcome.last_week.shoots_beyond, @shoots_beyond) and meets_limit(outcome.cuts, @cuts)
 }
 
-fn is_within(count: Int, limit: Int?) -> Bool { limit is not some(most) or count <= most }
+fn meets_limit(count: Int, limit: Int?) -> Bool { limit is not some(most) or count <= most }
 
 spec fn outranks(scores: [Score], at: Int, other: Int) -> Bool {
   a = scores.get(at) else return false

@@ -7,7 +7,7 @@ pub type PartLimit = Int where it >= 1
 pub type TooMany = parts | side_branches
 
 // Tidying drops the brackets that have no part inside, so those aren't counted.
-pub spec fn is_within(symbols: [Symbol], max_parts: Int) -> Bool {
+pub spec fn fits_the_limits(symbols: [Symbol], max_parts: Int) -> Bool {
   symbols.count(symbol => symbol is :part(_)) <= max_parts
     and tidied(symbols, symbols.size).count(symbol => symbol is :open) <= 2 * max_parts
 }
@@ -40,7 +40,7 @@ pub fn Tally.new() -> Tally {
 // Counts the plant's next symbols, and fails if it's now over a limit.
 pub fn Tally.add(edit self, symbols: [Symbol], max_parts: PartLimit) {
   claim identical(@seen, old @seen + symbols)
-  claim if is_balanced(@seen) { succeeds == is_within(@seen, max_parts) }
+  claim if is_balanced(@seen) { succeeds == fits_the_limits(@seen, max_parts) }
 
   for symbol in symbols { @count(symbol) }
 

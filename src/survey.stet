@@ -13,7 +13,7 @@ pub data Place {
 }
 
 // Whether any of the part lies beyond the trellis.
-pub fn Place.is_beyond(self, frame: Trellis) -> Bool {
+pub fn Place.is_outside(self, frame: Trellis) -> Bool {
   not frame.holds(@foot) or not frame.holds(@end)
 }
 
@@ -48,25 +48,25 @@ pub spec fn is_in_place(symbols: [Symbol], places: [Place], at: Int) -> Bool {
 }
 
 // Whether the way down to the root from `at` passes through `other`.
-pub spec fn is_beyond(vine: Survey, at: Int, other: Int) -> Bool {
+pub spec fn grows_from(vine: Survey, at: Int, other: Int) -> Bool {
   decreases at
   claim if result { other < at }
 
   below = neighbors.walk_down(vine.symbols, at, 0) else return false
-  below == other or is_beyond(vine, below, other)
+  below == other or grows_from(vine, below, other)
 }
 
 pub spec fn takes_off(vine: Survey, cut: Int, at: Int) -> Bool {
-  at == cut or is_beyond(vine, at, cut)
+  at == cut or grows_from(vine, at, cut)
 }
 
-pub proof fn beyond_carries_on(vine: Survey, at: Int, middle: Int, cut: Int) {
-  require takes_off(vine, middle, at), is_beyond(vine, middle, cut)
+pub proof fn grows_from_is_transitive(vine: Survey, at: Int, middle: Int, cut: Int) {
+  require takes_off(vine, middle, at), grows_from(vine, middle, cut)
   decreases at
-  claim is_beyond(vine, at, cut)
+  claim grows_from(vine, at, cut)
 
   if at != middle and neighbors.walk_down(vine.symbols, at, 0) is some(below) {
-    beyond_carries_on(vine, below, middle, cut)
+    grows_from_is_transitive(vine, below, middle, cut)
   }
 }
 

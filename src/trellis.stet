@@ -17,10 +17,10 @@ pub fn Point.toward(self, other: Point, fraction: F64) -> Point {
 
 // The edges belong to the trellis.
 pub fn Trellis.holds(self, point: Point) -> Bool {
-  is_within(point.x, -@width / 2.0, @width / 2.0) and is_within(point.y, 0.0, @height)
+  is_in_span(point.x, -@width / 2.0, @width / 2.0) and is_in_span(point.y, 0.0, @height)
 }
 
-fn is_within(at: F64, low: F64, high: F64) -> Bool { low - hair <= at <= high + hair }
+fn is_in_span(at: F64, low: F64, high: F64) -> Bool { low - hair <= at <= high + hair }
 
 // Within a kilometer of the root, a stub is proved to end this near to where it should.
 const kilometer = 100_000.0
@@ -72,19 +72,19 @@ pub fn exit_above(height: F64, foot: Point, end: Point) -> F64? {
 }
 
 fn fraction_between(from: F64, to: F64, low: F64, high: F64) -> F64 {
-  if is_within(to, low, high) { return 1.0 }
+  if is_in_span(to, low, high) { return 1.0 }
   edge = if to > high { high } else { low }
   if (edge - from).abs() <= 2.0 * hair { 0.0 } else { (edge - from) / (to - from) }
 }
 
 proof fn stays_between(from: F64, to: F64, low: F64, high: F64, share: F64) {
   spec is_usual =
-    -kilometer <= low <= high <= kilometer and to.abs() <= kilometer and is_within(from, low, high)
+    -kilometer <= low <= high <= kilometer and to.abs() <= kilometer and is_in_span(from, low, high)
   spec fraction = fraction_between(from, to, low, high)
   spec reached = from + (to - from) * share
   claim if is_usual { 0.0 <= fraction <= 1.0 }
   claim if is_usual and 0.0 <= share <= fraction { is_between(reached, low, high) }
-  claim if is_usual and share == fraction and not is_within(to, low, high) {
+  claim if is_usual and share == fraction and not is_in_span(to, low, high) {
     is_at_an_end(reached, low, high)
   }
 }

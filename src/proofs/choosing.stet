@@ -12,7 +12,7 @@ spec fn are_runs(vine: Survey, gone: [Int]) -> Bool {
 proof fn run_is_unbroken(vine: Survey, cut: Int, between: Int, at: Int) {
   require cut < between <= at
   decreases at
-  claim if is_beyond(vine, at, cut) {
+  claim if grows_from(vine, at, cut) {
     walk_down(vine.symbols, between, 0) is some(bearer) and bearer >= cut
   }
 
