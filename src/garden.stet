@@ -10,8 +10,6 @@ import ./rules
 import ./size { PartLimit }
 import ./trellis { Trellis }
 
-pub const default_max_parts = 1_000_000
-
 pub type Natural = Int where it >= 0
 
 pub data Garden {
@@ -21,8 +19,8 @@ pub data Garden {
   values: List<F64>,  // what each value and signal starts as
   start: Start,
   rules: Rules,
-  catalog: Catalog,                          // The first plan is always `unpruned`.
-  max_parts: PartLimit = default_max_parts,  // Only the command line can change this.
+  catalog: Catalog,                               // The first plan is always `unpruned`.
+  max_parts: PartLimit = size.default_max_parts,  // Only the command line can change this.
 }
 
 pub data Start { line: Int, replacement: Replacement }

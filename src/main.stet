@@ -13,10 +13,10 @@ import ./trial { Runs }
 
 // Grows a model vine by the rules in a garden file, and prunes it by the file's plans.
 data Options {
-  seed: Natural?,                                   // use this seed, and not the file's
-  weeks: Natural?,                                  // grow for this many weeks, and not the file's
-  svg: cli.File?,                                   // also draw a picture, in this file
-  max_parts: PartLimit = garden.default_max_parts,  // allow so many parts, and twice the branches
+  seed: Natural?,                                 // use this seed, and not the file's
+  weeks: Natural?,                                // grow for this many weeks, and not the file's
+  svg: cli.File?,                                 // also draw a picture, in this file
+  max_parts: PartLimit = size.default_max_parts,  // allow so many parts, and twice the branches
   command: Command,
 }
 

@@ -32,22 +32,13 @@ pub fn run(setup: Garden, plan: Plan, seed: u64, visit: fn(Week)) -> Week uses n
     (line, reason): (Int?, Text) = match cause {
       Fault(fault) => (some(fault.line), fault.problem.message)
       TooLong(_) => (none, "the vine is too long to measure")
-      TooMany(what) => (none, too_many(what, setup.max_parts))
+      TooMany(what) => (none, what.message(setup.max_parts))
     }
 
     fail Stopped { plan: plan.name, seed, week: number, line, reason }
   }
 
   last
-}
-
-fn too_many(what: TooMany, max_parts: Int) -> Text {
-  (things, limit, source) = match what {
-    :parts => ("parts", max_parts, "--max-parts")
-    :side_branches => ("side branches", 2 * max_parts, "twice --max-parts")
-  }
-
-  "the vine has more {things} than the limit of {limit.with_commas()} ({source} {max_parts})"
 }
 
 // The starting plant sprouts from a bud at the root, as if by a rule.

@@ -4,7 +4,23 @@ import ./plant { Symbol }
 import ./tidying { tidied }
 
 pub type PartLimit = Int where it >= 1
+
+pub const default_max_parts = 1_000_000
+
+// Twice the largest limit on parts is more than an Int can hold.
+fn max_branches(max_parts: PartLimit) -> i128 { 2 * i128(max_parts) }
+
 pub type TooMany = parts | side_branches
+
+pub fn TooMany.message(self, max_parts: PartLimit) -> Text {
+  (things, limit, source) = match self {
+    :parts => ("parts", max_parts, "--max-parts")
+    // A count has passed this limit, so it fits.
+    :side_branches => ("side branches", Int(max_branches(max_parts)), "twice --max-parts")
+  }
+
+  "the vine has more {things} than the limit of {limit.with_commas()} ({source} {max_parts})"
+}
 
 // Tidying drops the brackets that have no part inside, so those aren't counted.
 pub spec fn fits_the_limits(symbols: [Symbol], max_parts: Int) -> Bool {
@@ -45,7 +61,7 @@ pub fn Tally.add(edit self, symbols: [Symbol], max_parts: PartLimit) {
   for symbol in symbols { @count(symbol) }
 
   if @parts > max_parts { fail TooMany.parts }
-  if i128(@branches) > 2 * i128(max_parts) { fail TooMany.side_branches }
+  if i128(@branches) > max_branches(max_parts) { fail TooMany.side_branches }
 }
 
 fn Tally.count(edit self, symbol: Symbol) {
