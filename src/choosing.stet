@@ -1,5 +1,5 @@
 // Which of the parts that fit a step it takes.
-import ./neighbors { walk_down }
+import ./neighbors { skipping_after, walk_down }
 import ./plant { Symbol }
 import ./ranking { Count, Rank, is_ascending }
 import ./shortening { site }

@@ -1,6 +1,6 @@
 // What a cut does to a plant. Where to cut is decided elsewhere.
 import ./brackets { depth, is_balanced }
-import ./neighbors { walk_down }
+import ./neighbors { skipping_after, walk_down }
 import ./plant { Part, Plant, Symbol }
 import ./survey { Survey }
 import ./tidying { tidied }
@@ -161,22 +161,4 @@ fn all_past_a_cut(symbols: [Symbol], cuts: [Cut?]) -> List<Bool> {
   }
 
   beyond
-}
-
-// No cut leaves a part hanging in the air, or grafts it onto another: each part that's left has the
-// same part below it as before. `remains(…, at).size` is where the symbol at `at` ends up.
-pub proof fn survivors_stay_attached(symbols: [Symbol], cuts: [Cut?], at: Int) {
-  require cuts.size == symbols.size, 0 <= at < symbols.size
-  require symbols[at] is :part(_), remnant(symbols, cuts, at).size > 0
-
-  spec now_below =
-    walk_down(remains(symbols, cuts, symbols.size), remains(symbols, cuts, at).size, 0)
-  claim match walk_down(symbols, at, 0) {
-    none => now_below is none
-    some(below) =>
-      remnant(symbols, cuts, below).size > 0 and now_below == remains(symbols, cuts, below).size
-  }
-
-  walk_finds_the_same(symbols, cuts, at, 0)
-  remains_grow(symbols, cuts, at, symbols.size)
 }

@@ -19,6 +19,16 @@ pub spec fn walk_down(plant: [Symbol], at: Int, skipping: Int) -> Int? {
   }
 }
 
+// How many side branches a walk down is inside once it has passed this symbol. It's for the lemmas
+// that follow a walk one symbol at a time.
+pub spec fn skipping_after(passed: Symbol, skipping: Int) -> Int {
+  match passed {
+    :part(_) => skipping
+    :close => skipping + 1
+    :open => max(skipping - 1, 0)
+  }
+}
+
 pub proof fn walk_ignores_the_rest(start: [Symbol], whole: [Symbol], at: Int, skipping: Int) {
   require start.is_prefix_of(whole), at <= start.size
   claim walk_down(whole, at, skipping) == walk_down(start, at, skipping)

@@ -1,6 +1,6 @@
 // Drops the brackets that no longer hold a part, as after a flower falls or a branch is cut off.
 import ./brackets { depth }
-import ./neighbors { walk_down, walk_up }
+import ./neighbors { skipping_after, walk_down, walk_up }
 import ./plant { Plant, Symbol }
 
 part proofs/tidying

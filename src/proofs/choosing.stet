@@ -52,11 +52,3 @@ proof fn skipping_goes_lower(symbols: [Symbol], at: Int, less: Int, more: Int) {
     skipping_goes_lower(symbols, at - 1, skipping_after(passed, less), skipping_after(passed, more))
   }
 }
-
-spec fn skipping_after(passed: Symbol, skipping: Int) -> Int {
-  match passed {
-    :part(_) => skipping
-    :close => skipping + 1
-    :open => max(skipping - 1, 0)
-  }
-}

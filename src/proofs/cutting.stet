@@ -19,12 +19,7 @@ proof fn walk_finds_the_same(symbols: [Symbol], cuts: [Cut?], end: Int, skipping
   }
 
   if end > 0 {
-    next = match symbols[end - 1] {
-      :part(_) => skipping
-      :close => skipping + 1
-      :open => max(skipping - 1, 0)
-    }
-
+    next = skipping_after(symbols[end - 1], skipping)
     before = remains(symbols, cuts, end - 1)
     walk_finds_the_same(symbols, cuts, end - 1, next)
     neighbors.walk_ignores_the_rest(before, left, before.size, next)
@@ -36,6 +31,24 @@ proof fn remains_grow(symbols: [Symbol], cuts: [Cut?], from: Int, to: Int) {
   claim remains(symbols, cuts, from).is_prefix_of(remains(symbols, cuts, to))
 
   if from < to { remains_grow(symbols, cuts, from, to - 1) }
+}
+
+// No cut leaves a part hanging in the air, or grafts it onto another: each part that's left has the
+// same part below it as before. `remains(…, at).size` is where the symbol at `at` ends up.
+proof fn survivors_stay_attached(symbols: [Symbol], cuts: [Cut?], at: Int) {
+  require cuts.size == symbols.size, 0 <= at < symbols.size
+  require symbols[at] is :part(_), remnant(symbols, cuts, at).size > 0
+
+  spec now_below =
+    walk_down(remains(symbols, cuts, symbols.size), remains(symbols, cuts, at).size, 0)
+  claim match walk_down(symbols, at, 0) {
+    none => now_below is none
+    some(below) =>
+      remnant(symbols, cuts, below).size > 0 and now_below == remains(symbols, cuts, below).size
+  }
+
+  walk_finds_the_same(symbols, cuts, at, 0)
+  remains_grow(symbols, cuts, at, symbols.size)
 }
 
 // Follows one part through both the cuts and the tidying.

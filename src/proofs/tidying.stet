@@ -22,12 +22,7 @@ proof fn same_way_down(symbols: [Symbol], end: Int, skipping: Int) {
   claim walk_down(left, left.size, skipping) == moved(symbols, walk_down(symbols, end, skipping))
 
   if end > 0 {
-    next = match symbols[end - 1] {
-      :part(_) => skipping
-      :close => skipping + 1
-      :open => max(skipping - 1, 0)
-    }
-
+    next = skipping_after(symbols[end - 1], skipping)
     before = tidied(symbols, end - 1)
     same_way_down(symbols, end - 1, next)
     if left.size >= before.size {
