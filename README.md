@@ -1,15 +1,84 @@
 # Growing and Pruning on Paper
 
-`vine` grows a model vine from rules that you write, prunes it by your plans, and shows how each plan
-fills the trellis.
+`vine` lets a gardener try out pruning plans before she cuts anything. You describe a trellis, the rules
+that your vine grows by, and the plans that you have in mind. It grows a model vine under each plan, week by
+week, and shows how each one fills the trellis.
+
+The main rules of growing, cutting and counting are proved, and the rest of the program is tested.
+[The last section](#whats-proved-and-whats-tested) says which is which.
+
+## Your first comparison
+You write all of that in a garden file. This one is examples/first.vine:
+
+    trellis 80 by 40   # width and height in cm, with the root at the bottom middle
+    weeks 6
+
+    start Tip
+
+    # Each week a tip adds a stem, with a bud on either side.
+    rule Tip -> Stem(length = 10) [Bud(angle = angle - 50)] [Bud(angle = angle + 50)] self
+
+    # A bud wakes if its stem has nothing above it. One that stays asleep flowers in time.
+    rule Bud when below.above is nothing -> Tip
+    rule Bud when age >= 2 -> Flower
+
+    plan pinch-early
+      week 2: pinch
+
+The vine starts as one growing tip. Each `rule` says what a part becomes in the next week, with side branches
+in square brackets. The plan pinches the tip off in week 2. To see whether that helps, build the program and
+compare the plans, from the top of this project:
 
     stet build -o tmp/vine
-    tmp/vine compare examples/shankhapushpa.vine --runs 100 --svg tmp/plans.svg
-    tmp/vine grow examples/shankhapushpa.vine --plan pinch-twice --svg tmp/weeks.svg
-    tmp/vine search examples/shankhapushpa-search.vine --runs 100 --top 3
+    tmp/vine compare examples/first.vine
 
-`compare` sketches every plan's last week in the terminal, and counts what grew. One seed may be
-lucky, so `--runs` averages over many:
+It sketches each plan's vine in its last week, and counts what grew:
+
+    Week 6, seed 1
+
+    unpruned                                             pinch-early
+                            ^
+                            |
+                            |
+                            o
+                            |
+                            |
+    :.......................o.......................:    :.........^...........................^.........:
+    :                       |                       :    :          \\\                     ///          :
+    :                       |                       :    :             \o                 o/             :
+    :                       *                       :    :               \\             //               :
+    :                       |                       :    :                 \o\       /o/                 :
+    :                       |                       :    :                    \\   //                    :
+    :                       *                       :    :                      \//                      :
+    :                       |                       :    :                       |                       :
+    :                       |                       :    :                       |                       :
+    :                       *                       :    :                       *                       :
+    :                       |                       :    :                       |                       :
+    :                       |                       :    :                       |                       :
+    :.......................|.......................:    :.......................|.......................:
+
+    ^ tip   * flower   o bud   : trellis
+
+    plan         tips  flowers  shoots beyond  cover %  cuts
+    unpruned        1        6              1       10     0
+    pinch-early     2        2              0       19     1
+
+Left alone, the vine runs straight up and over the top. Pinched, it forks, stays on the trellis and covers
+nearly twice as much of it, but it has fewer flowers. *Shoots beyond* counts the shoots that have left the
+trellis, and *cover* is the share of the trellis that the stems fill.
+
+To try an idea of your own, add another plan to the file, such as `plan pinch-late week 3: pinch`, and
+compare again.
+
+## Going further
+### Vines that grow by chance
+A rule can leave things to chance, as those for the butterfly pea in examples/shankhapushpa.vine do. A number
+called the *seed* decides that luck, so the same seed always grows the same plant. One seed may be lucky, so
+`--runs` averages over many. `--svg` also draws every plan, in a picture that a browser opens:
+
+    tmp/vine compare examples/shankhapushpa.vine --runs 100 --svg tmp/plans.svg
+
+After the sketches, it prints each count's mean, with the least and the most that any seed gave:
 
     Mean (least-most) of seeds 1 to 100
     plan                  tips      flowers  shoots beyond       cover %        cuts
@@ -18,25 +87,19 @@ lucky, so `--runs` averages over many:
     pinch-twice     7.3 (3-11)   8.6 (3-15)      2.9 (1-5)  39.2 (25-50)   4.0 (4-4)
     pinch-and-trim   4.1 (1-8)  10.9 (5-21)      0.0 (0-0)  39.3 (23-50)  6.1 (4-10)
 
-A mean is rounded to one decimal, with halves going up.
+### Following one plan
+`grow` follows one plan, and counts each week. Its picture shows every week:
 
-A *shoot* is the main stem or one side branch, and is *beyond* if any of it is off the trellis.
-*Cover* divides the trellis into 10 by 10 cells. One that a stem runs through counts whole, and so does
-one where a stem runs along the trellis's own edge. Any other counts a half for each of its sides that
-some stem runs along, even partway, up to one whole. A plant's total is rounded up, before any average.
+    tmp/vine grow examples/shankhapushpa.vine --plan pinch-twice --svg tmp/weeks.svg
 
-`grow` follows one plan, and counts each week. Every command takes `--seed N` and `--weeks N`, and
-`--svg FILE` draws every plan, or every week, in a picture that a browser opens. Each stops, with no output
-and no picture, if the starting plant or a week's growth before its cuts has more than 1,000,000 parts,
-or more than 2,000,000 side branches. Each pair of brackets is one side branch, unless there's no part
-anywhere inside it. `--max-parts N` allows N parts, and twice as many side branches. The exit code is 1 for
-passing a limit or for a mistake in the garden file, 2 for a wrong option or a file that can't be read, and
-3 if the output can't be written. The picture is saved first, so if it can't be, no table is printed.
-Pictures have no size limit, and a large vine's can come to hundreds of megabytes.
+### Searching for the best plan
+A plan can [leave its numbers open](#open-plans), and each way to fill them in is a *variant*. `search` tries
+every plan and every variant on the same seeds, and lists the best. This search asks when two pinches should
+come, before a final trim:
 
-## Searching
-`search` tries every plan, and every variant of an [open plan](#open-plans), on the same seeds. The search
-above asks when two pinches should come, before a final trim:
+    tmp/vine search examples/shankhapushpa-search.vine --runs 100 --top 3
+
+It finds that weeks 6 and 7 give the most cover:
 
     Plans tried: 73, kept: 73, best by cover
 
@@ -62,6 +125,8 @@ by fewer cuts, and then in the order written, with `unpruned` first.
 | `--svg FILE` | draws the listed rows, on the first seed. If no plan is kept, it draws nothing, and leaves an older FILE alone |
 
 ## A garden file
+A file needs a `trellis`, a number of `weeks` and a `start`. This one has values and signals too, with which
+a tip holds back the buds below it:
 
     trellis 90 by 120   # width and height in cm, with the root at the bottom middle
     weeks 14
@@ -172,15 +237,46 @@ if two steps use `random` in one week, or one step uses it twice, the first can 
 rolls. But an `and` or an `or` takes no roll when its tests without `random` settle its answer, wherever
 they're written in it. So `random(0, 1) < 0.5 and order = 1` takes a roll only of the parts of order 1.
 
+## The fine print
+### Counts
+`compare` and `search` total the season's cuts. Their tips, flowers, shoots and cover are those of the last
+week. A cut that's beyond another of the same step isn't counted. A mean is rounded to one decimal, with
+halves going up.
+
+A *shoot* is the main stem or one side branch, and is *beyond* if any of it is off the trellis.
+*Cover* divides the trellis into 10 by 10 cells. One that a stem runs through counts whole, and so does
+one where a stem runs along the trellis's own edge. Any other counts a half for each of its sides that
+some stem runs along, even partway, up to one whole. A plant's total is rounded up, before any average.
+
+### Options for every command
+| Option | What it does |
+|-|-|
+| `--seed N` | uses that seed, and not the file's |
+| `--weeks N` | grows for that many weeks, and not the file's |
+| `--svg FILE` | also draws a picture, in that file |
+| `--max-parts N` | allows N parts, and twice as many side branches |
+
+### Limits
+A command stops, with no output and no picture, if the starting plant or a week's growth before its cuts has
+more than 1,000,000 parts, or more than 2,000,000 side branches. `--max-parts` changes both limits. Each pair
+of brackets is one side branch, unless there's no part anywhere inside it. Pictures have no size limit, and a
+large vine's can come to hundreds of megabytes.
+
+### Exit codes
+The exit code is 1 for passing a limit or for a mistake in the garden file, 2 for a wrong option or a file
+that can't be read, and 3 if the output can't be written. The picture is saved first, so if it can't be, no
+table is printed.
+
 ## What's proved, and what's tested
-Each rule below is proved for every plant, apart from what it says is only tested. They all share three gaps:
+The compiler checks a proved rule for every possible plant, while a test tries only some plants. Each rule
+below is proved, apart from what it says is only tested. They all share three gaps:
 - The pieces are proved one by one, and joining them is only tested. That's taking the right steps in the
   right weeks, and passing a step's parts from its `where` to its rank, and from there to the cutting.
 - The proofs are about weeks that finish. That a season stops only for the reasons in NOTES.md is only tested.
 - The geometry under them is only tested: where a stem of some length and angle ends, and whether a point
   is on the trellis.
 
-The rules:
+These are the rules:
 - **Brackets.** Whatever the file says, a plant's brackets stay balanced through all growing and
   cutting, so finding neighbors and counting shoots can't crash. Clearing away empty brackets keeps every
   part, both of its neighbors and its `order`.
@@ -222,24 +318,26 @@ The rules:
 The compiler checks that a season can't read the clock, a file or the system's random numbers, so the
 same file and seed grow the same plant. Tests hold a few seeds to what they grow today.
 
-Only tested:
-- Whole seasons. Generated gardens, with their own rules, angles, trims, pinches back, ranks and repeating
-  steps, are compared each week with a separate model, part by part and in every count. The model has no
-  luck, so chances and `random` are tested by how often they come up.
-- That a variant grows, or is left out, just as if it were written out by hand, for generated open plans.
-  Whole searches are compared with a model that writes each variant out. A search's memory was measured
-  by hand.
-- That rounding doesn't decide a comparison, a chance or a rank. Generated sums and shoots are checked
-  against exact arithmetic.
-- That a cut on one shoot doesn't change another's luck, under generated rules and plans, even if a
-  signal from the cut makes it try more rolls. That separate rolls are independent.
-- That a `where` takes just the rolls that it needs, and that moving a test without `random` changes none,
-  for generated ones that nest in every way.
-- That a vine and its mirror image have the same cover, for generated vines.
-- That drawings put each part in its place, and that each drawing and row is of the plan, week and seed
-  that it names. The SVG is checked as text, and not in a browser.
-- Reading the file and its line ends, formulas, averages and their rounding, `won-tied-lost`, and that the
-  rest of the program doesn't crash.
+The rest is only tested:
+- Whole seasons of generated gardens are compared each week with a separate model, part by part and in every
+  count. The gardens have their own rules, angles, trims, pinches back, ranks and repeating steps. The model
+  has no luck, so chances and `random` are tested by how often they come up.
+- A variant grows, or is left out, just as if it were written out by hand. This is tried on generated open
+  plans, and whole searches are compared with a model that writes each variant out. A search's memory was
+  measured by hand.
+- Rounding doesn't decide a comparison, a chance or a rank. Generated sums and shoots are checked against
+  exact arithmetic.
+- A cut on one shoot doesn't change another's luck, even if a signal from the cut makes it try more rolls.
+  This is tried on generated rules and plans. Other tests check that separate rolls are independent.
+- A `where` takes just the rolls that it needs, and moving a test without `random` changes none. This is tried
+  on generated ones that nest in every way.
+- A vine and its mirror image have the same cover. This is tried on generated vines.
+- Drawings put each part in its place, and each drawing and row is of the plan, week and seed that it names.
+  The SVG is checked as text, and not in a browser.
+- Tests also cover reading the file and its line ends, formulas, averages and their rounding, and
+  `won-tied-lost`, and check that the rest of the program doesn't crash.
 
-Checked as it runs: that a chance, a length, a division or a very large number makes sense, and any
-index or sum that the compiler didn't prove safe.
+As it runs, the program checks that each chance, length, division and very large number makes sense. It also
+checks any index or sum that the compiler didn't prove safe.
+
+To check all of this yourself, run `stet prove --thorough` and then `stet test --thorough --scripts`.
